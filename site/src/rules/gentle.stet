@@ -1,0 +1,25 @@
+// Looks words up in the list of gentle ones.
+import ./motifs { Motif }
+import ./words { Letter, Word, spell }
+
+// `noun` is the word as a sentence has it, such as "a tent" for TENT.
+pub data Gentle { word: Word, noun: Text, motif: Motif }
+
+pub const all: List<Gentle> = Motif.all.flat_map(motif => words_of(motif))
+
+const by_word: Map<Word, Gentle> = Map.of(all, entry => (entry.word, entry))
+
+pub fn words_of(motif: Motif) -> List<Gentle> {
+  motif.nouns.split_text(", ").list().map(noun => {
+    (first, rest) = noun.cut(' ')
+    Gentle { word: spell(rest else first), noun, motif }
+  })
+}
+
+pub fn is_gentle(word: Word) -> Bool { by_word.has(word) }
+
+pub fn find(word: Word) -> Gentle? {
+  claim (result is not none) == is_gentle(word)
+
+  by_word.get(word)
+}
