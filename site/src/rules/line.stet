@@ -1,0 +1,62 @@
+// The line at the foot of the bed, and what a mutter does to all of it at once.
+import ./gentle { is_gentle }
+import ./words { Letter, Mutter, Word }
+
+// A worry that has wandered off keeps its place, as the gentle word that it became. So there's no
+// flag that could disagree with the spelling: a word is waiting exactly if it isn't gentle.
+pub type Line = List<Word>
+
+pub fn after(line: [Word], mutter: Mutter) -> Line {
+  claim result.size == line.size
+
+  // Every matching letter in every waiting word changes, and no other letter does.
+  claim every place, word in line {
+    if not is_gentle(word) {
+      result[place].size == word.size and every i, letter in word {
+        result[place][i] == if letter == mutter.from { mutter.to } else { letter }
+      }
+    }
+  }
+
+  // A word that has left is out of earshot.
+  claim every place, word in line {
+    if is_gentle(word) { result[place] == word }
+  }
+
+  line.map(word => if is_gentle(word) { word } else { mutter.change(word) })
+}
+
+pub fn after_all(line: Line, mutters: [Mutter]) -> Line {
+  claim result == replayed(line, mutters)
+
+  var now = line
+  for done, mutter in mutters {
+    invariant now == replayed(line, mutters[..done])
+
+    now = after(now, mutter)
+  }
+
+  now
+}
+
+pub spec fn replayed(line: Line, mutters: [Mutter]) -> Line {
+  last = mutters.last() else return line
+  after(replayed(line, mutters[..mutters.size - 1]), last)
+}
+
+pub fn waiting(line: [Word]) -> List<Word> { line.filter(word => not is_gentle(word)) }
+
+pub fn is_clear(line: [Word]) -> Bool {
+  claim result == every word in line { is_gentle(word) }
+
+  line.all(word => is_gentle(word))
+}
+
+// Whether any waiting word has this letter.
+pub fn has_letter(line: [Word], letter: Letter) -> Bool {
+  line.any(word => not is_gentle(word) and word.has(letter))
+}
+
+pub fn would_change(line: [Word], mutter: Mutter) -> Bool {
+  mutter.from != mutter.to and has_letter(line, mutter.from)
+}
