@@ -1,0 +1,46 @@
+import random
+import ./gentle
+import ./helpers { mutters }
+import ./words { spell_all }
+
+fn fewest(line: Line, limit: Int) -> Int? {
+  match solve(line, limit) {
+    :found(plan) => plan.size
+    :impossible => none
+    :gave_up => panic("the solver gave up")
+  }
+}
+
+expect solve(spell_all("HILLS"), 0) == :found([])
+expect fewest(spell_all("BILLS DEBT DRIP"), 9) == 4
+expect fewest(spell_all("BILLS DEBT DRIP"), 3) is none
+expect fewest(spell_all("BILLS EEEE"), 9) is none
+expect solve(spell_all("BILLS DEBT DRIP"), 9, effort: 100) == :gave_up
+
+test "it uses a letter again once a word has left with it" {
+  expect solve(spell_all("LATE TASK"), 2) == :found(mutters("TK KE"))
+}
+
+// The plain version, which tries every mutter at every turn.
+fn can_clear(line: Line, left: Int) -> Bool {
+  if is_clear(line) { return true }
+  left > 0 and alphabet.any(from => {
+    has_letter(line, from)
+      and alphabet.any(to => can_clear(after(line, Mutter { from, to }), left - 1))
+  })
+}
+
+test "it agrees with trying every pair of mutters" {
+  set_time_limit(120s)
+
+  // Gentle words that have been disturbed a little are near enough to be clearable quite often.
+  var rng = random.new(each(0..40))
+  var line = rng.sample(gentle.all, 2).map(entry => entry.word)
+  for _ in 0..rng.between(1, 3) {
+    letters = line[0] + line[1]
+    mutter = Mutter { from: letters[rng.below(letters.size)], to: alphabet[rng.below(26)] }
+    line = line.map(word => mutter.change(word))
+  }
+
+  expect fewest(line, 2) == [0, 1, 2].first_where(count => can_clear(line, count))
+}

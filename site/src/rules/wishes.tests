@@ -1,0 +1,14 @@
+import ./words { show, spell }
+
+fn nearest(word: Str, count: Int) -> List<Text> {
+  of(spell(word))[..count].map(wish => "{show(wish.word)} {wish.changes}")
+}
+
+expect can_become(spell("MESS"), spell("HILL"))
+expect can_become(spell("NEST"), spell("HILL"))
+expect not can_become(spell("MESS"), spell("NEST"))
+expect not can_become(spell("TAX"), spell("TEAS"))
+
+expect nearest("BILLS", 5) == ["BELLS 1", "HILLS 1", "MILLS 1", "ROLLS 2", "BLOOM 3"]
+
+test "a word that has been merged too far has no wishes" { expect of(spell("EEEE")).is_empty() }
