@@ -1,10 +1,11 @@
-import ./helpers { mutters, shown }
-import ./words { spell_all }
+import ./helpers { shown }
+import ./words { spell_all, spell_mutters }
 
 fn played(pairs: Str) -> Game {
-  night = Night.checked(spell_all("BILLS DEBT DRIP"), mutters("IE DT PE BN")) else panic("refused")
+  night =
+    Night.checked(spell_all("BILLS DEBT DRIP"), spell_mutters("IE DT PE BN")) else panic("refused")
   var game = Game(night)
-  for mutter in mutters(pairs) { _ = game.mutter(mutter) }
+  for mutter in spell_mutters(pairs) { _ = game.mutter(mutter) }
   game
 }
 

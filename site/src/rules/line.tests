@@ -1,7 +1,7 @@
-import ./helpers { mutters, shown }
-import ./words { spell_all }
+import ./helpers { shown }
+import ./words { spell_all, spell_mutters }
 
-fn played(line: Str, pairs: Str) -> Text { shown(after_all(spell_all(line), mutters(pairs))) }
+fn played(line: Str, pairs: Str) -> Text { shown(after_all(spell_all(line), spell_mutters(pairs))) }
 
 test "a mutter reaches every matching letter of every waiting word" {
   expect played("BILLS DEBT DRIP", "DT") == "BILLS TEBT TRIP"

@@ -1,8 +1,7 @@
-import ./helpers { mutters }
-import ./words { spell_all }
+import ./words { spell_all, spell_mutters }
 
 fn checked(worries: Str, solution: Str) -> Night? {
-  Night.checked(spell_all(worries), mutters(solution))
+  Night.checked(spell_all(worries), spell_mutters(solution))
 }
 
 test "a night allows one more mutter than its solution takes" {

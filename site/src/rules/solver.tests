@@ -1,7 +1,6 @@
 import random
 import ./gentle
-import ./helpers { mutters }
-import ./words { spell_all }
+import ./words { spell_all, spell_mutters }
 
 fn fewest(line: Line, limit: Int) -> Int? {
   match solve(line, limit) {
@@ -18,7 +17,7 @@ expect fewest(spell_all("BILLS EEEE"), 9) is none
 expect solve(spell_all("BILLS DEBT DRIP"), 9, effort: 100) == :gave_up
 
 test "it uses a letter again once a word has left with it" {
-  expect solve(spell_all("LATE TASK"), 2) == :found(mutters("TK KE"))
+  expect solve(spell_all("LATE TASK"), 2) == :found(spell_mutters("TK KE"))
 }
 
 // The plain version, which tries every mutter at every turn.

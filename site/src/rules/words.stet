@@ -20,6 +20,11 @@ pub fn spell(text: Str) -> Word { parse(text) else panic("a word has only the le
 
 pub fn spell_all(text: Str) -> List<Word> { text.words().list().map(word => spell(word)) }
 
+// Reads "BH DT" as "every B becomes an H", and then "every D becomes a T".
+pub fn spell_mutters(pairs: Str) -> List<Mutter> {
+  spell_all(pairs).map(pair => Mutter { from: pair[0], to: pair[1] })
+}
+
 pub fn show_letter(letter: Letter) -> Text { "{Char(letter)}" }
 
 pub fn show(word: [Letter]) -> Text { word.map(show_letter).join("") }
