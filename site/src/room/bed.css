@@ -1,0 +1,26 @@
+.bed {
+  position: relative;
+  width: min(100%, 62rem);
+  margin-inline: auto;
+}
+
+svg {
+  display: block;
+  width: 100%;
+  overflow: visible;
+}
+
+.quilt {
+  position: relative;
+  display: flex;
+  flex-direction: column;
+  align-items: center;
+  gap: .6rem;
+  min-height: 18.5rem;
+  padding: .7rem .5rem clamp(.75rem, 14vh - 6.5rem, 4rem);
+  border-radius: 7vw 7vw 0 0;
+  background:
+    linear-gradient(#34497f, #34497f00 35%, #1b2450cc),
+    repeating-conic-gradient(from 45deg, #ffffff0c 0 25%, transparent 0 50%) center top / 7rem 7rem,
+    #34497f;
+}

@@ -1,0 +1,48 @@
+.room {
+  position: relative;
+  display: flex;
+  flex-direction: column;
+  align-items: center;
+  gap: .75rem;
+}
+
+hgroup {
+  position: relative;
+  margin-block: auto;
+  padding-inline: 1rem;
+  text-align: center;
+}
+
+h2 { font-size: clamp(1.4rem, 4.2vmin, 2.6rem) }
+
+.caption {
+  margin: .15rem 0 0;
+  color: var(--mist);
+  font: italic clamp(.95rem, 2.1vmin, 1.2rem) / 1.3 var(--font-heading);
+  text-wrap: balance;
+}
+
+.line {
+  position: relative;
+  display: flex;
+  justify-content: center;
+  width: min(100%, 56rem);
+  margin: 0;
+  padding: 0 .25rem;
+  list-style: none;
+}
+
+.lamp, .window { position: absolute }
+.lamp { bottom: -15rem; left: max(-9rem, 50% - 52rem); width: 30rem }
+.window { top: .5rem; right: max(1.5rem, 50% - 48rem); width: clamp(8rem, 13vw, 16rem) }
+
+@media (max-width: 1100px) {
+  .lamp, .window { display: none }
+}
+
+/* On a phone, four or five worries stand in two rows. */
+@media (max-width: 640px) {
+  .line { flex-wrap: wrap; row-gap: .6rem; --place-width: 33.3% }
+  .of-2, .of-4 { --place-width: 44% }
+  .of-4, .of-5 { --figure-height: 3.9rem }
+}

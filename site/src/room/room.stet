@@ -1,0 +1,20 @@
+// What the sleeper sees past the foot of the bed.
+import ../play
+import ./scenery { BedsideLamp, NightWindow }
+import ./worry { Worry }
+
+pub view Room() {
+  <section class="room">
+    <div class="lamp"><BedsideLamp/></div>
+    <div class="window"><NightWindow/></div>
+    <hgroup>
+      <h2>{play.chapter.title}</h2>
+      <p class="caption">{play.chapter.caption}</p>
+    </hgroup>
+    <ol class="line of-{play.game.line.size}" aria-label="Worries">
+      for place, worry in play.game.night.worries key (place, worry) {
+        <Worry place={place} original={worry} word={play.game.line[place]}/>
+      }
+    </ol>
+  </section>
+}
