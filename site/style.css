@@ -41,6 +41,38 @@ button { touch-action: manipulation }
   text-transform: uppercase;
 }
 
+.glowing, .quiet {
+  display: inline-flex;
+  align-items: center;
+  justify-content: center;
+  gap: .4em;
+  min-height: 2.4rem;
+  border: 0;
+  border-radius: 2rem;
+  text-decoration: none;
+}
+
+.glowing {
+  padding: .5rem clamp(.9rem, 3vw, 1.5rem);
+  background: var(--gold);
+  box-shadow: 0 0 24px #ffd98a55;
+  color: var(--ink);
+  font: 700 1.1rem var(--font-heading);
+}
+
+.quiet {
+  padding: .3rem .7rem;
+  background: none;
+  box-shadow: none;
+  color: #dcdcf8;
+  font-size: .9rem;
+}
+
+.glowing:hover { background: #ffe7b3 }
+.quiet:hover { background: #ffffff18 }
+.glowing[aria-disabled=true] { background: #ffffff20; box-shadow: none; color: var(--paper) }
+[aria-disabled=true] { opacity: .45; cursor: default }
+
 @media (prefers-reduced-motion: reduce) {
   *, ::before, ::after {
     animation: none !important;

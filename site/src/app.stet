@@ -1,4 +1,6 @@
 import site
+import ./keys
+import ./quilt/quilt { Controls }
 import ./room/bed { Bed }
 import ./room/room { Room }
 
@@ -6,13 +8,13 @@ import ./room/room { Room }
 const config = site.Config { base: "./" }
 
 view Page() {
-  <div class="page dark">
+  <div class="page dark" on.keydown={keys.press(event)}>
     <header>
       <h1>"Worries " <em>"at the"</em> " Bedside"</h1>
     </header>
     <main>
       <Room/>
-      <Bed></Bed>
+      <Bed><Controls/></Bed>
     </main>
   </div>
 }

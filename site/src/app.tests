@@ -1,9 +1,77 @@
 import test_tabs { css, open_tab }
+import ./player { say, text_of, waiting }
 
 with test_tabs
 
 test "BILLS, DEBT and a DRIP are waiting" {
   tab = open_tab("/")
-  expect tab.texts(css(".word")).map(word => word.replace(" ", "")) == ["BILLS", "DEBT", "DRIP"]
-  expect tab.count(css(".monster")) == 3
+  expect waiting(tab) == "BILLS DEBT DRIP"
+  expect tab.count(css(".monster.cross")) == 3
+  expect text_of(tab, ".count") == "5 mutters left" and tab.count(css(".unsaid")) == 5
+}
+
+test "a mutter is previewed, and then changes the whole line" {
+  tab = open_tab("/")
+  tab.click("B in DEBT")
+  expect text_of(tab, ".tile.chosen") == "B | B"
+  tab.click("H")
+  expect text_of(tab, ".sentence") == "Every B becomes an H"
+  expect waiting(tab) == "HILLS DEHT DRIP"
+  expect text_of(tab, ".narration") == "HILLS would wander off."
+  expect text_of(tab, ".count") == "5 mutters left"
+
+  tab.double_click("Mutter")
+  expect waiting(tab) == "DEHT DRIP"
+  expect text_of(tab, ".farewell") == "HILLS was BILLS"
+  expect text_of(tab, ".narration") == "HILLS wandered off. Still here: DEHT and DRIP."
+  expect text_of(tab, ".said") == "B→H"
+  expect text_of(tab, ".count") == "4 mutters left" and tab.count(css(".unsaid")) == 4
+}
+
+test "half a mutter can be changed or dropped, and can't be said" {
+  tab = open_tab("/")
+  tab.click("D")
+  tab.click("X")
+  tab.click("T")
+  expect waiting(tab) == "BILLS TEBT TRIP"
+  expect text_of(tab, ".narration") == "Nobody would leave yet."
+  tab.press("backspace")
+  tab.press("enter")
+  expect text_of(tab, ".sentence") == "Every D becomes a ?"
+  tab.click("P in DRIP")
+  expect text_of(tab, ".sentence") == "Every P becomes a ?"
+  tab.click("P")
+  expect text_of(tab, ".sentence") == "Every ? becomes a ?"
+  expect waiting(tab) == "BILLS DEBT DRIP" and text_of(tab, ".count") == "5 mutters left"
+}
+
+test "only a letter of a waiting word can begin a mutter" {
+  tab = open_tab("/")
+  expect tab.is_disabled("Z") and not tab.is_disabled("L")
+  say(tab, "bh")
+  expect tab.is_disabled("L")
+  for key in ["l", "7", "alt+d"] { tab.press(key) }
+  expect text_of(tab, ".sentence") == "Every ? becomes a ?"
+}
+
+test "the mutters run out, and can be taken back" {
+  tab = open_tab("/")
+  say(tab, "bh dx xy yz zq")
+  expect text_of(tab, ".narration") == "QEHT and QRIP won't go. Take a mutter back, or start over."
+  say(tab, "qd")
+  expect waiting(tab) == "QEHT QRIP"
+
+  tab.click("Take back")
+  expect waiting(tab) == "ZEHT ZRIP" and text_of(tab, ".count") == "1 mutter left"
+  tab.press("z")
+  tab.press("ctrl+z")
+  expect waiting(tab) == "YEHT YRIP" and text_of(tab, ".sentence") == "Every ? becomes a ?"
+  tab.click("Start over")
+  expect waiting(tab) == "BILLS DEBT DRIP" and text_of(tab, ".count") == "5 mutters left"
+}
+
+test "the last mutter can empty the room" {
+  tab = open_tab("/")
+  say(tab, "bh dt hn ie pe")
+  expect waiting(tab) == "" and tab.is_visible("The room is empty.")
 }

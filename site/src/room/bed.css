@@ -16,7 +16,6 @@ svg {
   flex-direction: column;
   align-items: center;
   gap: .6rem;
-  min-height: 18.5rem;
   padding: .7rem .5rem clamp(.75rem, 14vh - 6.5rem, 4rem);
   border-radius: 7vw 7vw 0 0;
   background:

@@ -13,7 +13,12 @@ pub view Room() {
     </hgroup>
     <ol class="line of-{play.game.line.size}" aria-label="Worries">
       for place, worry in play.game.night.worries key (place, worry) {
-        <Worry place={place} original={worry} word={play.game.line[place]}/>
+        <Worry
+          place={place}
+          original={worry}
+          word={play.game.line[place]}
+          preview={play.preview[place]}
+        />
       }
     </ol>
   </section>

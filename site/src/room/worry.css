@@ -29,12 +29,50 @@
   height: 100%;
   min-height: 0;
   padding: 0;
+  border: 0;
   border-radius: 3cqw;
   background: var(--paper);
   box-shadow: 0 3px 0 #0005;
   color: var(--ink);
   font: 700 13cqw / 1 var(--font-heading);
   rotate: -2deg;
+  transition: translate .15s;
 }
 
 .tile:nth-child(even) { rotate: 2.5deg }
+.tile:hover { translate: 0 -3px }
+.tile.chosen { background: var(--gold); translate: 0 -5px }
+.tile.changing { background: var(--mint); animation: flip .3s }
+.gentle .tile { box-shadow: 0 3px 0 #0005, 0 0 20px #b4f0cdb0 }
+
+/* A letter that's about to change wears its old self as a badge. */
+.tile.changing::before {
+  content: attr(data-was);
+  position: absolute;
+  top: -1.1em;
+  width: 1.5em;
+  border-radius: 50%;
+  background: var(--gold);
+  font-size: max(.6rem, .45em);
+  line-height: 1.5;
+}
+
+.creature { height: 100% }
+.gone .creature { opacity: 0; scale: .4; transition: .5s }
+
+.farewell {
+  display: grid;
+  align-content: center;
+  height: min(23cqw, 2.9rem);
+  margin: -.3rem 0 0;
+  color: var(--mint);
+  font: max(.85rem, 9cqw) / 1.05 var(--font-heading);
+  text-align: center;
+}
+
+.farewell b { letter-spacing: .12em }
+.farewell small { color: var(--mist); font-size: max(.7rem, .62em) }
+
+@keyframes flip {
+  from { transform: rotateX(90deg) }
+}

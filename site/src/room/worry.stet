@@ -1,12 +1,47 @@
 // One place in the line.
-import ../rules/words { Word, show, show_letter }
-import ./monster { Monster }
+import ../play
+import ../rules/gentle { is_gentle }
+import ../rules/words { Letter, Word, show, show_letter }
+import ./monster { Monster, Mood }
 
-pub view Worry(place: Int, original: Word, word: Word) {
-  <li class="worry" aria-label={show(word)}>
-    <div class="figure"><Monster name={original} place={place} mood={:cross}/></div>
-    <div class="word">
-      for i, letter in word key i { <span class="tile">{show_letter(letter)}</span> }
+pub view Worry(place: Int, original: Word, word: Word, preview: Word) {
+  live has_left = is_gentle(word)
+
+  <li class="worry" class.gone={@has_left} class.gentle={is_gentle(preview)}>
+    <div class="figure">
+      <div class="creature">
+        <Monster name={original} place={place} mood={mood(original, word, preview)}/>
+      </div>
     </div>
+    if @has_left {
+      <p class="farewell"><b>{show(word)}</b> " " <small>"was {show(original)}"</small></p>
+    } else {
+      <div class="word" role="group" aria-label={show(word)}>
+        for i, letter in word key i {
+          <Tile word={word} letter={letter} preview={preview[i]}/>
+        }
+      </div>
+    }
   </li>
+}
+
+fn mood(original: Word, word: Word, preview: Word) -> Mood {
+  if is_gentle(preview) { return :hopeful }
+  if play.draft.from() is some(from) and word.has(from) { return :startled }
+  if word == original { :cross } else { :muddled }
+}
+
+view Tile(word: Word, letter: Letter, preview: Letter) {
+  // The alphabet on the quilt does the same job, so these stay out of the Tab key's way.
+  <button
+    class="tile"
+    class.chosen={play.draft.from() == letter}
+    class.changing={preview != letter}
+    data-was={show_letter(letter)}
+    tabindex="-1"
+    aria-label="{show_letter(letter)} in {show(word)}"
+    on.click={play.choose_from_worry(letter)}
+  >
+    {show_letter(preview)}
+  </button>
 }

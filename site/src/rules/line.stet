@@ -60,3 +60,13 @@ pub fn has_letter(line: [Word], letter: Letter) -> Bool {
 pub fn would_change(line: [Word], mutter: Mutter) -> Bool {
   mutter.from != mutter.to and has_letter(line, mutter.from)
 }
+
+// The words that are gentle in `later`, and were still waiting in `earlier`.
+pub fn leavers(earlier: [Word], later: [Word]) -> List<Word> {
+  var found: List<Word> = []
+  for place, word in later {
+    if is_gentle(word) and not is_gentle(earlier[place]) { found.push(word) }
+  }
+
+  found
+}

@@ -1,0 +1,26 @@
+// Playing from the keyboard.
+import widgets/shortcuts { Command }
+import ./play
+import ./rules/words
+
+pub type Shortcut = erase | take_back
+
+pub const commands: List<Command<Shortcut>> = [
+  Command { id: :erase, label: "Erase a letter", keys: "backspace" },
+  Command { id: :take_back, label: "Take a mutter back", keys: "mod+z" },
+]
+
+var listener = shortcuts.Listener()
+
+pub fn press(event: KeyEvent) {
+  match @listener.press(event, commands) {
+    some(:erase) => play.erase()
+    some(:take_back) => play.take_back()
+    none => type_letter(event)
+  }
+}
+
+fn type_letter(event: KeyEvent) {
+  if event.ctrl or event.meta or event.alt or event.repeat { return }
+  if words.parse(event.key) is some([letter]) { play.choose(letter) }
+}

@@ -1,0 +1,16 @@
+// Steps and questions that the page tests share.
+import test_tabs { BrowserTab, css }
+
+// Types and mutters each pair of letters, as in "bh dt".
+pub fn say(tab: BrowserTab, pairs: Str) {
+  for pair in pairs.words() {
+    for letter in pair.chars { tab.press("{letter}") }
+    tab.press("enter")
+  }
+}
+
+pub fn text_of(tab: BrowserTab, selector: Str) -> Text { tab.texts(css(selector)).join(" | ") }
+
+pub fn waiting(tab: BrowserTab) -> Text {
+  tab.texts(css(".word")).map(word => word.replace(" ", "")).join(" ")
+}

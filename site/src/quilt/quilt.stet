@@ -1,0 +1,28 @@
+// The controls, which lie on the quilt.
+import icons { Icon }
+import ../play
+import ./composer { Alphabet, Sentence }
+import ./narration
+import ./tally { Tally }
+
+pub view Controls() {
+  <Tally/>
+  <div class="middle">
+    match play.stage {
+      :muttering => <Sentence/>
+      :cleared => <h3>"The room is empty."</h3>
+      :out_of_mutters => <h3>"Still wide awake."</h3>
+    }
+    <p class="narration" role="status">{narration.text}</p>
+    if play.stage == :muttering { <Alphabet/> }
+  </div>
+  <div class="actions">
+    is_unplayed = play.game.mutters.is_empty()
+    <button class="quiet" aria-disabled={is_unplayed} on.click={play.take_back()}>
+      <Icon name={icons.undo_2}/>"Take back"
+    </button>
+    <button class="quiet" aria-disabled={is_unplayed} on.click={play.start_over()}>
+      <Icon name={icons.rotate_ccw}/>"Start over"
+    </button>
+  </div>
+}
