@@ -75,3 +75,33 @@ test "the last mutter can empty the room" {
   say(tab, "bh dt hn ie pe")
   expect waiting(tab) == "" and tab.is_visible("The room is empty.")
 }
+
+test "a worry thinks of its nearest gentle words, and follows the preview" {
+  tab = open_tab("/")
+  expect text_of(tab, ".worry:nth-child(1) .goal")
+    == "BELLS | HILLS | MILLS | ROLLS | BLOOM | BROOK"
+  expect text_of(tab, ".worry:nth-child(1) .goal:nth-of-type(4) b") == "R | O"
+
+  say(tab, "dt")
+  tab.press("i")
+  tab.press("e")
+  expect text_of(tab, ".granted") == "BELLS!"
+  expect text_of(tab, ".goal:nth-of-type(1)") == "TENT | TREE"
+}
+
+test "a bubble opens the whole list, and typing there mutters nothing" {
+  tab = open_tab("/")
+  tab.click("What BILLS could become")
+  expect text_of(tab, "dialog h3").starts_with("By swapping 1 letter | By swapping 2 letters")
+  expect text_of(tab, ".goals:nth-of-type(1) .goal") == "BELLS | HILLS | MILLS"
+  tab.press("b")
+  tab.press("escape")
+  expect tab.count(css("dialog")) == 0 and text_of(tab, ".sentence") == "Every ? becomes a ?"
+}
+
+test "a worry says so when it can never turn gentle" {
+  tab = open_tab("/")
+  say(tab, "il")
+  expect text_of(tab, ".worry:nth-child(1) .bubble") == "Too tangled to turn gentle"
+  expect tab.count(css(".monster.knotted")) == 1
+}

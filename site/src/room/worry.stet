@@ -1,16 +1,27 @@
 // One place in the line.
 import ../play
 import ../rules/gentle { is_gentle }
+import ../rules/wishes
 import ../rules/words { Letter, Word, show, show_letter }
 import ./monster { Monster, Mood }
+import ./thoughts { Thoughts }
 
 pub view Worry(place: Int, original: Word, word: Word, preview: Word) {
   live has_left = is_gentle(word)
+  live could_become = wishes.of(preview)
+
+  fn mood() -> Mood {
+    if is_gentle(preview) { return :hopeful }
+    if @could_become.is_empty() { return :knotted }
+    if play.draft.from() is some(from) and word.has(from) { return :startled }
+    if word == original { :cross } else { :muddled }
+  }
 
   <li class="worry" class.gone={@has_left} class.gentle={is_gentle(preview)}>
+    if not @has_left { <Thoughts word={preview} wishes={@could_become}/> }
     <div class="figure">
       <div class="creature">
-        <Monster name={original} place={place} mood={mood(original, word, preview)}/>
+        <Monster name={original} place={place} mood={mood()}/>
       </div>
     </div>
     if @has_left {
@@ -23,12 +34,6 @@ pub view Worry(place: Int, original: Word, word: Word, preview: Word) {
       </div>
     }
   </li>
-}
-
-fn mood(original: Word, word: Word, preview: Word) -> Mood {
-  if is_gentle(preview) { return :hopeful }
-  if play.draft.from() is some(from) and word.has(from) { return :startled }
-  if word == original { :cross } else { :muddled }
 }
 
 view Tile(word: Word, letter: Letter, preview: Letter) {

@@ -1,0 +1,54 @@
+.bubble {
+  position: relative;
+  display: grid;
+  grid-template-columns: repeat(3, auto);
+  place-content: center space-evenly;
+  gap: .15rem .2rem;
+  width: 94%;
+  height: 5rem;
+  margin: 0 auto 1.1rem;
+  padding: .2rem .4rem;
+  border: 0;
+  border-radius: 1.6rem;
+  background: #464083;
+  color: #dcd7f7;
+  font: clamp(.72rem, 6.4cqw, .95rem) / 1.15 var(--font-heading);
+  text-align: center;
+}
+
+/* Two dots trail from the bubble to the head that's thinking it. */
+.bubble::before, .bubble::after {
+  content: "";
+  position: absolute;
+  aspect-ratio: 1;
+  border-radius: 50%;
+  background: inherit;
+}
+
+.bubble::before { top: calc(100% + 2px); left: 40%; width: .65rem }
+.bubble::after { top: calc(100% + .85rem); left: 46%; width: .38rem }
+button.bubble:hover { background: #544d98 }
+
+small { grid-column: 1 / -1; color: var(--mist); font-size: .95em; font-style: italic }
+
+p.bubble { grid-template-columns: auto }
+.bubble.granted { background: var(--mint); color: var(--ink); font-size: 12cqw; font-weight: 700 }
+.bubble.knotted { background: #5f3358; color: var(--rose); font-size: .95rem; font-style: italic }
+
+.goal { letter-spacing: .06em }
+.goal b { color: var(--gold); text-decoration: underline 1px; text-underline-offset: .15em }
+
+.goals {
+  display: grid;
+  grid-template-columns: repeat(auto-fill, minmax(4.6rem, 1fr));
+  gap: .4rem;
+  font: 1.05rem var(--font-heading);
+}
+
+@container (max-width: 150px) {
+  .bubble { grid-template-columns: auto auto; row-gap: 1px; height: 4.1rem; border-radius: 1.1rem }
+}
+
+@media (max-width: 640px), (max-height: 720px) {
+  .bubble { height: 4.1rem; margin-bottom: .6rem }
+}
