@@ -105,3 +105,11 @@ test "a worry says so when it can never turn gentle" {
   expect text_of(tab, ".worry:nth-child(1) .bubble") == "Too tangled to turn gentle"
   expect tab.count(css(".monster.knotted")) == 1
 }
+
+test "a worry that leaves turns into a picture of its word" {
+  tab = open_tab("/")
+  say(tab, "ie")
+  expect tab.attribute(css(".wanderer"), "data-motif") == "bell"
+  tab.click("Take back")
+  expect tab.count(css(".wanderer")) == 0
+}

@@ -60,6 +60,17 @@
 .creature { height: 100% }
 .gone .creature { opacity: 0; scale: .4; transition: .5s }
 
+/* What a worry became hops about, and then drifts up to wait for the dream. */
+.wanderer {
+  position: absolute;
+  inset: 0;
+  width: 100%;
+  height: 100%;
+  transform: translateY(-4.2rem) scale(.62);
+  filter: drop-shadow(0 0 18px #fff2c480);
+  animation: wander 2.4s ease-in-out, hover 5s 2.4s ease-in-out infinite;
+}
+
 .farewell {
   display: grid;
   align-content: center;
@@ -75,4 +86,17 @@
 
 @keyframes flip {
   from { transform: rotateX(90deg) }
+}
+
+@keyframes wander {
+  0% { transform: scale(0) }
+  18% { transform: scale(1.05) }
+  30% { transform: translate(-5%, -12%) rotate(-8deg) }
+  40% { transform: translate(-9%, 0) }
+  52% { transform: translate(2%, -14%) rotate(8deg) }
+  62% { transform: translate(10%, -4%) scale(.95) }
+}
+
+@keyframes hover {
+  50% { translate: 0 -.5rem }
 }

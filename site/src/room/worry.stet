@@ -1,4 +1,5 @@
 // One place in the line.
+import ../art/picture { Picture }
 import ../play
 import ../rules/gentle { is_gentle }
 import ../rules/wishes
@@ -23,6 +24,7 @@ pub view Worry(place: Int, original: Word, word: Word, preview: Word) {
       <div class="creature">
         <Monster name={original} place={place} mood={mood()}/>
       </div>
+      if gentle.find(word) is some(found) { <Picture class="wanderer" motif={found.motif}/> }
     </div>
     if @has_left {
       <p class="farewell"><b>{show(word)}</b> " " <small>"was {show(original)}"</small></p>
