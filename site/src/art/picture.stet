@@ -1,6 +1,7 @@
 // Draws the picture of a gentle word.
 import ../rules/motifs { Motif }
 import ./sky
+import ./outdoors
 import ./shapes { Drawing }
 
 // A picture by itself, for use in HTML.
@@ -52,5 +53,19 @@ pub table drawing_of(motif: Motif) -> Drawing {
   :leaf    => sky.leaf
   :fish    => sky.fish
   :whale   => sky.whale
+  :hill    => outdoors.hill
+  :tree    => outdoors.tree
+  :pine    => outdoors.pine
+  :flower  => outdoors.flower
+  :grass   => outdoors.grass
+  :wheat   => outdoors.wheat
+  :pond    => outdoors.pond
+  :sea     => outdoors.sea
+  :boat    => outdoors.boat
+  :shell   => outdoors.shell
+  :tent    => outdoors.tent
+  :house   => outdoors.house
+  :mill    => outdoors.mill
+  :nest    => outdoors.nest
   else     => sky.star
 }
