@@ -2,6 +2,7 @@
 import ../rules/motifs { Motif }
 import ./sky
 import ./outdoors
+import ./animals
 import ./shapes { Drawing }
 
 // A picture by itself, for use in HTML.
@@ -67,5 +68,17 @@ pub table drawing_of(motif: Motif) -> Drawing {
   :house   => outdoors.house
   :mill    => outdoors.mill
   :nest    => outdoors.nest
+  :cat     => animals.cat
+  :dog     => animals.dog
+  :sheep   => animals.sheep
+  :rabbit  => animals.rabbit
+  :deer    => animals.deer
+  :bear    => animals.bear
+  :fox     => animals.fox
+  :mouse   => animals.mouse
+  :owl     => animals.owl
+  :swan    => animals.swan
+  :frog    => animals.frog
+  :snail   => animals.snail
   else     => sky.star
 }
