@@ -3,6 +3,7 @@ import ../rules/motifs { Motif }
 import ./sky
 import ./outdoors
 import ./animals
+import ./comforts
 import ./shapes { Drawing }
 
 // A picture by itself, for use in HTML.
@@ -80,5 +81,16 @@ pub table drawing_of(motif: Motif) -> Drawing {
   :swan    => animals.swan
   :frog    => animals.frog
   :snail   => animals.snail
-  else     => sky.star
+  :lamp    => comforts.lamp
+  :tea     => comforts.tea
+  :soup    => comforts.soup
+  :cake    => comforts.cake
+  :bread   => comforts.bread
+  :jar     => comforts.jar
+  :fruit   => comforts.fruit
+  :book    => comforts.book
+  :pillow  => comforts.pillow
+  :sock    => comforts.sock
+  :bath    => comforts.bath
+  :gift    => comforts.gift
 }
