@@ -1,5 +1,7 @@
 import site
+import ./dreams/asleep { Asleep }
 import ./keys
+import ./play
 import ./quilt/quilt { Controls }
 import ./room/bed { Bed }
 import ./room/room { Room }
@@ -13,8 +15,12 @@ view Page() {
       <h1>"Worries " <em>"at the"</em> " Bedside"</h1>
     </header>
     <main>
-      <Room/>
-      <Bed><Controls/></Bed>
+      if play.dream is some(dream) {
+        <Asleep dream={dream}/>
+      } else {
+        <Room/>
+        <Bed><Controls/></Bed>
+      }
     </main>
   </div>
 }

@@ -1,5 +1,6 @@
 // The night that's being played.
 import ./rules/draft { Draft }
+import ./rules/dream { Dream }
 import ./rules/fortnight
 import ./rules/game { Game }
 import ./rules/words { Letter }
@@ -7,9 +8,11 @@ import ./rules/words { Letter }
 pub var chapter = fortnight.chapters[0]
 pub var game = Game(fortnight.chapters[0].night)
 pub var draft = Draft.blank
+var is_asleep = false
 
 pub live stage = @game.stage()
 pub live preview = @draft.preview(@game.line)
+pub live dream = if @is_asleep { Dream.earned_by(@game) } else { none }
 
 pub fn choose(letter: Letter) {
   if @stage != :muttering { return }
@@ -35,10 +38,14 @@ pub fn mutter() {
 
 pub fn take_back() {
   @draft = :blank
+  @is_asleep = false
   @game.take_back()
 }
 
 pub fn start_over() {
   @draft = :blank
+  @is_asleep = false
   @game = Game(@game.night)
 }
+
+pub fn fall_asleep() { @is_asleep = true }

@@ -102,3 +102,20 @@ pub const gift: Drawing = [
   :fill(:gold, "M44 38h12v58H44z"),
   :line(:gold, 5, "M50 36C20 38 26 2 50 36c24-34 30 2 0 0"),
 ]
+
+pub const sleeper: Drawing = [
+  :line(:tan, 5, "M14 32v42M88 46v28"),
+  :oval(:white, 28, 54, 13, 7),
+  :disc(:tan, 31, 45, 9),
+  :fill(:red, "M22 48q-6-10-16-6 10-20 31-5z"),
+  :disc(:white, 6, 43, 3),
+  :line(:ink, 1, "M31 44q2 2 4 0"),
+  :fill(:blue, "M17 58h18q4-16 22-12 12 4 20 1 9 0 9 21H17z"),
+  :line(:sky, 4, "M37 57q1-7 6-10"),
+  :line(:gold, 3, "M53 54h0M64 60h0M76 55h0M45 63h0"),
+  :fill(
+    :white,
+    "M12 86a9 9 0 0 1 4-17q10-6 20 0 14-8 26 0 12-6 22 0a9 9 0 0 1 4 17q-12 6-22 2-16 8-32 0-10 4-22-2z",
+  ),
+  :line(:white, 2, "M43 25h6l-6 7h6M54 12h9l-9 10h9"),
+]

@@ -15,6 +15,9 @@ pub view Controls() {
     }
     <p class="narration" role="status">{narration.text}</p>
     if play.stage == :muttering { <Alphabet/> }
+    if play.stage == :cleared {
+      <button class="glowing" autofocus on.click={play.fall_asleep()}>"Fall asleep"</button>
+    }
   </div>
   <div class="actions">
     is_unplayed = play.game.mutters.is_empty()

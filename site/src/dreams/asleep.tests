@@ -1,0 +1,45 @@
+import test_tabs { css, open_tab }
+import ../player { say, text_of, waiting }
+
+with test_tabs
+
+test "the dream is made of what the worries became" {
+  tab = open_tab("/")
+  say(tab, "bh dt hn ie")
+  expect not tab.is_visible("Fall asleep")
+  say(tab, "pe")
+  tab.click("Fall asleep")
+
+  expect tab.texts(css(".verse li")) == [
+    "BILLS became hills, rolling on for ever.",
+    "DEBT became a tent, lit from the inside.",
+    "DRIP became a tree, rustling your name.",
+  ]
+  expect text_of(tab, ".figment") == "HILLS | TENT | TREE"
+  expect tab.count(css("[data-motif=hill] > g")) == 3
+    and tab.count(css("[data-motif=tent] > g")) == 1
+  expect tab.is_visible("A light sleep") and tab.count(css(".aurora")) == 0
+  expect text_of(tab, ".score").starts_with("You took 5 mutters. Do it in 4 for a deep sleep")
+}
+
+test "the fewest mutters earn a deep sleep" {
+  tab = open_tab("/")
+  say(tab, "dt ie bn pe")
+  tab.press("enter")
+  expect tab.attribute(css(".scene"), "aria-label") == "A dream of bells, a tent, and a tree"
+  expect tab.is_visible("A deep sleep") and tab.count(css(".aurora")) == 1
+  expect text_of(tab, ".score") == "You took 4 mutters. It can't be done in fewer."
+
+  tab.click("Dream it differently")
+  expect waiting(tab) == "BILLS DEBT DRIP"
+}
+
+test "taking a mutter back wakes the sleeper" {
+  tab = open_tab("/")
+  say(tab, "dt ie bn pe")
+  tab.click("Fall asleep")
+  tab.press("ctrl+z")
+  expect waiting(tab) == "TREP"
+  say(tab, "pe")
+  expect tab.is_visible("Fall asleep")
+}

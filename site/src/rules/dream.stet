@@ -1,0 +1,33 @@
+// What an empty room earns.
+import ./game { Game }
+import ./gentle { is_gentle }
+import ./motifs { Motif }
+import ./words { Word }
+
+// A worry, and the gentle word that it became.
+pub data Figment { worry: Word, word: Word, noun: Text, motif: Motif }
+
+pub type Dream { pub readonly figments: List<Figment>, pub readonly is_deep: Bool }
+  // No worry and no nonsense ever gets into a dream.
+  claim every figment in @figments { is_gentle(figment.word) }
+
+pub fn Dream.earned_by(game: Game) -> Dream? {
+  claim (result is not none) == (game.stage() == :cleared)
+  claim if result is some(dream) { dream.figments.map(figment => figment.word) == game.line }
+  claim if result is some(dream) { dream.is_deep == (game.mutters.size <= game.night.par()) }
+
+  var figments: List<Figment> = []
+  for place, word in game.line {
+    entry = try gentle.find(word)
+    figments.push(Figment {
+      worry: game.night.worries[place],
+      word,
+      noun: entry.noun,
+      motif: entry.motif,
+    })
+  }
+
+  Dream { figments, is_deep: game.mutters.size <= game.night.par() }
+}
+
+pub fn Figment.is_plural(self) -> Bool { @noun.ends_with("s") and not @noun.ends_with("ss") }
