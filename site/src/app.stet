@@ -1,4 +1,6 @@
 import site
+import widgets/toasts
+import ./drawers/menu { Menu }
 import ./dreams/asleep { Asleep }
 import ./keys
 import ./play
@@ -13,6 +15,7 @@ view Page() {
   <div class="page dark" on.keydown={keys.press(event)}>
     <header>
       <h1>"Worries " <em>"at the"</em> " Bedside"</h1>
+      <Menu/>
     </header>
     <main>
       if play.dream is some(dream) {
@@ -22,5 +25,6 @@ view Page() {
         <Bed><Controls/></Bed>
       }
     </main>
+    <toasts.ToastList/>
   </div>
 }

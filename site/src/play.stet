@@ -1,18 +1,39 @@
 // The night that's being played.
+import router
+import widgets/toasts
+import ./evening { Evening }
 import ./rules/draft { Draft }
 import ./rules/dream { Dream }
 import ./rules/fortnight
 import ./rules/game { Game }
 import ./rules/words { Letter }
 
-pub var chapter = fortnight.chapters[0]
-pub var game = Game(fortnight.chapters[0].night)
+pub var evening = Evening.of_chapter(fortnight.chapters[0])
+pub var game = Game(@evening.night)
 pub var draft = Draft.blank
 var is_asleep = false
 
 pub live stage = @game.stage()
 pub live preview = @draft.preview(@game.line)
 pub live dream = if @is_asleep { Dream.earned_by(@game) } else { none }
+
+live asked_for = router.query("night")
+
+task follow_the_address {
+  restart on @asked_for
+
+  @evening = find_evening()
+  start_over()
+}
+
+fn find_evening() -> Evening {
+  if @asked_for is some(name) {
+    if Evening.named(name) is some(found) { return found }
+    toasts.show("That link doesn't lead to a night that can be cleared, so here's another.")
+  }
+
+  Evening.of_chapter(fortnight.chapters[0])
+}
 
 pub fn choose(letter: Letter) {
   if @stage != :muttering { return }
@@ -45,7 +66,7 @@ pub fn take_back() {
 pub fn start_over() {
   @draft = :blank
   @is_asleep = false
-  @game = Game(@game.night)
+  @game = Game(@evening.night)
 }
 
 pub fn fall_asleep() { @is_asleep = true }

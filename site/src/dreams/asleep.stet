@@ -1,4 +1,5 @@
 // The screen that takes the room's place once the sleeper has drifted off.
+import ../drawers/menu
 import ../play
 import ../rules/dream { Dream }
 import ./scene { Scene }
@@ -21,6 +22,11 @@ pub view Asleep(dream: Dream) {
     </p>
     <div class="onward">
       <button class="quiet" on.click={play.start_over()}>"Dream it differently"</button>
+      if play.evening.next is some(number) {
+        <a class="glowing" href="?night={number}">"Next night"</a>
+      } else {
+        <button class="glowing" on.click={menu.open(:nights)}>"Choose a night"</button>
+      }
     </div>
   </section>
 }

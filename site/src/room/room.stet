@@ -8,8 +8,9 @@ pub view Room() {
     <div class="lamp"><BedsideLamp/></div>
     <div class="window"><NightWindow/></div>
     <hgroup>
-      <h2>{play.chapter.title}</h2>
-      <p class="caption">{play.chapter.caption}</p>
+      <p class="eyebrow">{play.evening.label}</p>
+      <h2>{play.evening.title}</h2>
+      <p class="caption">{play.evening.caption}</p>
     </hgroup>
     <ol class="line of-{play.game.line.size}" aria-label="Worries">
       for place, worry in play.game.night.worries key (place, worry) {

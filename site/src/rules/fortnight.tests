@@ -1,11 +1,10 @@
-import ./helpers { shown }
 import ./solver { solve }
 
-expect chapters.size == 14
-expect shown(chapters[0].night.worries) == "BILLS DEBT DRIP"
+expect chapters.map(chapter => chapter.number) == List.filled_by(14, i => i + 1)
+expect chapters[0].worries == "BILLS DEBT DRIP"
 
 test "no night can be cleared in fewer mutters than its par" {
-  night = chapters[each(0..14)].night
+  night = chapters[each(0..14)].night()
   expect solve(night.worries, night.par() - 1) == :impossible
   expect solve(night.worries, night.par()) is :found(_)
 }

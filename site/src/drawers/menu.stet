@@ -1,0 +1,33 @@
+// The buttons along the top, and the drawer that each one opens.
+import icons { Icon }
+import ./drawer { Drawer }
+import ./nights { Nights }
+
+pub table Topic | title: Str {
+  nights        | "Nights"
+}
+
+table icon_of(topic: Topic) -> icons.Drawing { :nights => icons.moon_star }
+
+var opened: Topic? = none
+
+pub fn open(topic: Topic) { @opened = topic }
+
+fn close() { @opened = none }
+
+pub view Menu() {
+  <nav>
+    for topic in Topic.all {
+      <button class="quiet" aria-label={topic.title} on.click={open(topic)}>
+        <Icon name={icon_of(topic)}/><span>{topic.title}</span>
+      </button>
+    }
+  </nav>
+  if @opened is some(topic) {
+    <Drawer title={topic.title} on.close={close()}>
+      match topic {
+        :nights => <Nights on.leave={close()}/>
+      }
+    </Drawer>
+  }
+}

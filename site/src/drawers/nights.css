@@ -1,0 +1,35 @@
+.fortnight {
+  display: grid;
+  grid-template-columns: repeat(auto-fill, minmax(min(100%, 18rem), 1fr));
+  gap: .35rem;
+}
+
+.night {
+  display: grid;
+  grid-template-columns: auto 1fr auto;
+  align-items: center;
+  gap: .7rem;
+  padding: .4rem .7rem;
+  border: 1px solid transparent;
+  border-radius: 12px;
+  background: #ffffff0d;
+  color: inherit;
+  line-height: 1.25;
+  text-decoration: none;
+}
+
+.night:hover { background: #ffffff1c }
+.night[aria-current] { border-color: var(--gold) }
+
+b { font: 1.05rem var(--font-heading) }
+small { display: block; color: var(--mist); font-size: .7rem; letter-spacing: .05em; word-spacing: .3em }
+
+.mark {
+  display: grid;
+  place-items: center;
+  width: 2rem;
+  height: 2rem;
+  border-radius: 50%;
+  background: #14122e;
+  font-family: var(--font-heading);
+}

@@ -1,0 +1,45 @@
+import test_tabs { css, open_tab }
+import ../player { say, text_of, waiting }
+
+with test_tabs
+
+test "choosing a night drops the game and the half-made mutter, and Back returns" {
+  tab = open_tab("/")
+  say(tab, "bh")
+  tab.press("d")
+  tab.click("Nights")
+  tab.click(css("a[href='?night=3']"))
+  expect waiting(tab) == "MEMO DESK" and tab.count(css("dialog")) == 0
+  expect text_of(tab, ".count") == "4 mutters left"
+  expect text_of(tab, ".sentence") == "Every ? becomes a ?"
+
+  tab.back()
+  expect waiting(tab) == "BILLS DEBT DRIP"
+}
+
+test "a look at the nights leaves the game as it was" {
+  tab = open_tab("/")
+  say(tab, "bh")
+  tab.click("Nights")
+  expect text_of(tab, "[aria-current] b") == "The usual three"
+  tab.click("Close")
+  expect waiting(tab) == "DEHT DRIP"
+}
+
+test "a dream leads on to the next night, and the last one to the list" {
+  tab = open_tab("/?night=13")
+  say(tab, "hl ls cg ge sb ey")
+  tab.click("Fall asleep")
+  tab.click("Next night")
+  expect waiting(tab) == "TIME DOOM FATE FEAR END"
+  say(tab, "fb md dn ng eh")
+  tab.click("Fall asleep")
+  tab.click("Choose a night")
+  expect tab.count(css(".fortnight a")) == 14
+}
+
+test "a link to no night says so" {
+  tab = open_tab("/?night={each("0", "15", "-1", "")}")
+  expect waiting(tab) == "BILLS DEBT DRIP"
+  expect tab.has_text(css(".toast"), "That link doesn't lead to a night")
+}
