@@ -2,6 +2,7 @@
 import router
 import widgets/toasts
 import ./evening { Evening }
+import ./journal
 import ./rules/draft { Draft }
 import ./rules/dream { Dream }
 import ./rules/fortnight
@@ -32,7 +33,7 @@ fn find_evening() -> Evening {
     toasts.show("That link doesn't lead to a night that can be cleared, so here's another.")
   }
 
-  Evening.of_chapter(fortnight.chapters[0])
+  Evening.of_chapter(journal.first_sleepless() else fortnight.chapters[0])
 }
 
 pub fn choose(letter: Letter) {
@@ -54,7 +55,8 @@ pub fn erase() { @draft = @draft.without_last() }
 pub fn mutter() {
   :ready(said) = @draft else return
   @draft = :blank
-  _ = @game.mutter(said)
+  if not @game.mutter(said) { return }
+  if @stage == :cleared { journal.record(@game) }
 }
 
 pub fn take_back() {

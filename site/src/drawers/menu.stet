@@ -1,13 +1,18 @@
 // The buttons along the top, and the drawer that each one opens.
 import icons { Icon }
 import ./drawer { Drawer }
+import ./gallery { Gallery }
 import ./nights { Nights }
 
 pub table Topic | title: Str {
   nights        | "Nights"
+  dreams        | "Dreams"
 }
 
-table icon_of(topic: Topic) -> icons.Drawing { :nights => icons.moon_star }
+table icon_of(topic: Topic) -> icons.Drawing {
+  :nights => icons.moon_star
+  :dreams => icons.cloud
+}
 
 var opened: Topic? = none
 
@@ -27,6 +32,7 @@ pub view Menu() {
     <Drawer title={topic.title} on.close={close()}>
       match topic {
         :nights => <Nights on.leave={close()}/>
+        :dreams => <Gallery/>
       }
     </Drawer>
   }

@@ -33,3 +33,7 @@ small { display: block; color: var(--mist); font-size: .7rem; letter-spacing: .0
   background: #14122e;
   font-family: var(--font-heading);
 }
+
+.mark.light { background: var(--mist); color: var(--ink) }
+.mark.deep { background: linear-gradient(135deg, #7dffc8, #f5b4ff); color: var(--ink) }
+.keepsakes { display: flex }

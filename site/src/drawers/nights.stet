@@ -1,5 +1,8 @@
 // The nights that there are to choose from.
+import ../art/picture { Picture }
+import ../journal
 import ../play
+import ../rules/dream { Dream }
 import ../rules/fortnight { Chapter, chapters }
 
 pub view Nights(on.leave) {
@@ -10,13 +13,28 @@ pub view Nights(on.leave) {
 }
 
 view ChapterLink(chapter: Chapter, on.leave) {
+  live best = journal.best_dream(chapter.night().worries)
+
   <a
     class="night"
     href="?night={chapter.number}"
     aria-current={if play.evening.name == "{chapter.number}" { "page" }}
     on.click={on.leave()}
   >
-    <span class="mark">"{chapter.number}"</span>
+    <span class="mark" class.light={@best?.is_deep == false} class.deep={@best?.is_deep == true}>
+      "{chapter.number}"
+    </span>
     <span><b>{chapter.title}</b><small>{chapter.worries}</small></span>
+    if @best is some(dream) { <Keepsakes dream={dream}/> }
   </a>
+}
+
+view Keepsakes(dream: Dream) {
+  <span
+    class="keepsakes"
+    role="img"
+    aria-label={if dream.is_deep { "Slept deeply" } else { "Slept lightly" }}
+  >
+    for place, figment in dream.figments key place { <Picture motif={figment.motif} width="22"/> }
+  </span>
 }

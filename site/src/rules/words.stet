@@ -1,10 +1,12 @@
 // Letters, words, and what one substitution does to a word.
+import json { Json }
 
 pub type Letter = u8 where 'A' <= it <= 'Z'
 pub type Word = List<Letter>
 
 // "Every `from` becomes a `to`."
 pub data Mutter { from: Letter, to: Letter }
+Mutter is Json
 
 pub const alphabet: Word = spell("ABCDEFGHIJKLMNOPQRSTUVWXYZ")
 

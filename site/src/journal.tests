@@ -1,0 +1,58 @@
+import test_tabs { css, open_tab }
+import ./player { say, text_of, waiting }
+
+with test_tabs
+
+test "a dream is kept as soon as the room is empty, and the next visit moves on" {
+  tab = open_tab("/")
+  say(tab, "bh dt hn ie pe")
+  expect tab.is_visible("Fall asleep")
+  tab.reload()
+  expect waiting(tab) == "LATE TASK"
+  say(tab, "tk ke")
+
+  tab.click("Dreams")
+  expect tab.is_visible("2 dreams so far, 1 from a deep sleep.")
+  expect text_of(tab, ".gallery .figment") == "LAKE | EASE | HILLS | TENT | TREE"
+  expect text_of(tab, "figcaption") == "Once LATE, TASK | Once BILLS, DEBT, DRIP"
+  tab.click("Close")
+  tab.click("Nights")
+  expect (text_of(tab, ".mark.light"), text_of(tab, ".mark.deep")) == ("1", "2")
+}
+
+test "a worse night doesn't undo a deep sleep" {
+  tab = open_tab("/")
+  say(tab, "dt ie bn pe")
+  tab.click("Start over")
+  say(tab, "bh dt hn ie pe")
+  tab.click("Nights")
+  expect text_of(tab, ".mark.deep") == "1"
+  expect tab.attribute(css(".keepsakes svg:first-child"), "data-motif") == "bell"
+}
+
+test "a night that ends awake leaves no dream" {
+  tab = open_tab("/?night=2")
+  say(tab, "tk ax xy")
+  tab.click("Dreams")
+  expect tab.has_text(css("dialog"), "No dreams yet.")
+}
+
+test "two tabs that play at once keep both dreams, and their own games" {
+  first = open_tab("/")
+  second = open_tab("/")
+  say(first, "dt ie bn")
+  say(second, "bh dt hn ie pe")
+  expect waiting(first) == "TREP"
+  say(first, "pe")
+  second.click("Dreams")
+  expect second.is_visible("2 dreams so far, 1 from a deep sleep.")
+}
+
+test "a diary that can't be read doesn't stop the game" {
+  tab = open_tab("/?night=2")
+  tab.store(:local, "worries-at-the-bedside.diary", "not a diary")
+  tab.reload()
+  say(tab, "tk ke")
+  tab.click("Dreams")
+  expect tab.is_visible("1 dream so far, 1 from a deep sleep.")
+}
