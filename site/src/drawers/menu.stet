@@ -1,5 +1,6 @@
 // The buttons along the top, and the drawer that each one opens.
 import icons { Icon }
+import ./book { Book }
 import ./drawer { Drawer }
 import ./gallery { Gallery }
 import ./nights { Nights }
@@ -7,11 +8,13 @@ import ./nights { Nights }
 pub table Topic | title: Str {
   nights        | "Nights"
   dreams        | "Dreams"
+  book          | "Gentle words"
 }
 
 table icon_of(topic: Topic) -> icons.Drawing {
   :nights => icons.moon_star
   :dreams => icons.cloud
+  :book   => icons.book_open
 }
 
 var opened: Topic? = none
@@ -33,6 +36,7 @@ pub view Menu() {
       match topic {
         :nights => <Nights on.leave={close()}/>
         :dreams => <Gallery/>
+        :book => <Book/>
       }
     </Drawer>
   }
