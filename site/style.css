@@ -27,6 +27,7 @@ h1, h2, h3 {
 }
 
 button { touch-action: manipulation }
+input { background-color: #14122e }
 
 :focus-visible {
   outline: 2px solid white;

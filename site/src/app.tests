@@ -113,3 +113,25 @@ test "a worry that leaves turns into a picture of its word" {
   tab.click("Take back")
   expect tab.count(css(".wanderer")) == 0
 }
+
+test "the cat offers a mutter without spending it, or says how far to go back" {
+  tab = open_tab("/")
+  tab.click("Ask the cat")
+  expect text_of(tab, ".sentence") == "Every D becomes a T"
+  expect text_of(tab, ".narration") == "The cat would try this. Nobody would leave yet."
+  expect text_of(tab, ".count") == "5 mutters left"
+  tab.press("enter")
+
+  say(tab, "il bx")
+  tab.press("?")
+  expect text_of(tab, ".narration") == "The cat sees no way from here. Take back 2 mutters."
+  tab.click("Take back")
+  expect text_of(tab, ".narration") == "Still here: BLLLS, TEBT, and TRLP."
+}
+
+test "the cat isn't credited with a mutter that the player has changed" {
+  tab = open_tab("/")
+  tab.click("Ask the cat")
+  tab.press("x")
+  expect text_of(tab, ".narration") == "Nobody would leave yet."
+}

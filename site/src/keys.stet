@@ -3,11 +3,12 @@ import widgets/shortcuts { Command }
 import ./play
 import ./rules/words
 
-pub type Shortcut = erase | take_back
+pub type Shortcut = erase | take_back | ask_the_cat
 
 pub const commands: List<Command<Shortcut>> = [
   Command { id: :erase, label: "Erase a letter", keys: "backspace" },
   Command { id: :take_back, label: "Take a mutter back", keys: "mod+z" },
+  Command { id: :ask_the_cat, label: "Ask the cat for a hint", keys: "?" },
 ]
 
 var listener = shortcuts.Listener()
@@ -16,6 +17,7 @@ pub fn press(event: KeyEvent) {
   match @listener.press(event, commands) {
     some(:erase) => play.erase()
     some(:take_back) => play.take_back()
+    some(:ask_the_cat) => play.ask_the_cat()
     none => type_letter(event)
   }
 }

@@ -3,6 +3,7 @@ import router
 import widgets/toasts
 import ./evening { Evening }
 import ./journal
+import ./rules/advice { Advice, advise }
 import ./rules/draft { Draft }
 import ./rules/dream { Dream }
 import ./rules/fortnight
@@ -12,6 +13,7 @@ import ./rules/words { Letter }
 pub var evening = Evening.of_chapter(fortnight.chapters[0])
 pub var game = Game(@evening.night)
 pub var draft = Draft.blank
+pub var hint: Advice? = none
 var is_asleep = false
 
 pub live stage = @game.stage()
@@ -36,37 +38,50 @@ fn find_evening() -> Evening {
   Evening.of_chapter(journal.first_sleepless() else fortnight.chapters[0])
 }
 
-pub fn choose(letter: Letter) {
-  if @stage != :muttering { return }
-  @draft = @draft.choosing(letter, @game.line)
+// Everything that the player does comes through here, so a hint never outlives its moment.
+fn set_draft(take next: Draft) {
+  @draft = next
+  @hint = none
 
   // With the focus there, Enter says the mutter, however its letters were chosen.
   if @draft is :ready(_) { Window.focus("mutter") }
 }
 
+pub fn choose(letter: Letter) {
+  if @stage != :muttering { return }
+  set_draft(@draft.choosing(letter, @game.line))
+}
+
 // A worry's own letter always begins a new mutter.
 pub fn choose_from_worry(letter: Letter) {
-  if @draft.from() != letter { @draft = :blank }
+  if @draft.from() != letter { set_draft(:blank) }
   choose(letter)
 }
 
-pub fn erase() { @draft = @draft.without_last() }
+pub fn erase() { set_draft(@draft.without_last()) }
 
 pub fn mutter() {
   :ready(said) = @draft else return
-  @draft = :blank
+  set_draft(:blank)
   if not @game.mutter(said) { return }
   if @stage == :cleared { journal.record(@game) }
 }
 
+pub fn ask_the_cat() {
+  if @stage == :cleared { return }
+  answer = advise(@game)
+  set_draft(if answer is :go_on([first, ..]) { :ready(first) } else { :blank })
+  @hint = answer
+}
+
 pub fn take_back() {
-  @draft = :blank
+  set_draft(:blank)
   @is_asleep = false
   @game.take_back()
 }
 
 pub fn start_over() {
-  @draft = :blank
+  set_draft(:blank)
   @is_asleep = false
   @game = Game(@evening.night)
 }

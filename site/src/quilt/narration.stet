@@ -4,10 +4,20 @@ import ../play
 import ../rules/line { after_all, leavers, waiting }
 import ../rules/words { Word, show, show_letter }
 
-pub live text = match play.stage {
-  :muttering => prompt()
-  :cleared => "That took {play.game.mutters.size.with_noun("mutter", "mutters")}."
-  :out_of_mutters => "{names(waiting(play.game.line))} won't go. Take a mutter back, or start over."
+pub live text = match play.hint {
+  some(:go_on(_)) => "The cat would try this. {forecast()}"
+  some(:go_back(steps)) =>
+    "The cat sees no way from here. Take back {steps.with_noun("mutter", "mutters")}."
+  none => situation()
+}
+
+fn situation() -> Text {
+  match play.stage {
+    :muttering => prompt()
+    :cleared => "That took {play.game.mutters.size.with_noun("mutter", "mutters")}."
+    :out_of_mutters =>
+      "{names(waiting(play.game.line))} won't go. Take a mutter back, or start over."
+  }
 }
 
 fn prompt() -> Text {

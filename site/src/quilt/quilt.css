@@ -24,6 +24,20 @@ h3 { font-size: 2rem }
   justify-content: center;
 }
 
+/* Where there's room, the cat sleeps on a corner of the bed. */
+.asleep { width: 1.5rem; margin-top: -.5rem }
+
+@media (min-width: 900px) {
+  .actions .cat { position: absolute; top: -4.6rem; right: 6%; flex-direction: column; gap: 0 }
+  .actions .cat:hover { background: none; color: var(--gold) }
+  .actions .cat[aria-disabled=true] { color: transparent; opacity: 1 }
+  .asleep { width: 7.5rem; transform-origin: bottom; animation: breathe 5s ease-in-out infinite }
+}
+
+@keyframes breathe {
+  50% { transform: scaleY(1.05) }
+}
+
 @media (max-width: 640px) {
   .middle { min-height: 14.2rem; gap: .3rem }
   .narration { display: grid; align-items: center; min-height: 2.5em; font-size: .95rem }

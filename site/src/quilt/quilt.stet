@@ -1,5 +1,6 @@
 // The controls, which lie on the quilt.
 import icons { Icon }
+import ../art/picture { Picture }
 import ../play
 import ./composer { Alphabet, Sentence }
 import ./narration
@@ -26,6 +27,9 @@ pub view Controls() {
     </button>
     <button class="quiet" aria-disabled={is_unplayed} on.click={play.start_over()}>
       <Icon name={icons.rotate_ccw}/>"Start over"
+    </button>
+    <button class="quiet cat" aria-disabled={play.stage == :cleared} on.click={play.ask_the_cat()}>
+      <Picture class="asleep" motif={:cat}/>"Ask the cat"
     </button>
   </div>
 }
