@@ -1,4 +1,7 @@
 // A night, with the words that introduce it.
+import locale
+import time { Date }
+import ./rules/dealer
 import ./rules/fortnight { Chapter, chapters }
 import ./rules/night { Night }
 
@@ -13,6 +16,7 @@ pub data Evening {
 }
 
 pub fn Evening.named(name: Str) -> Evening? {
+  if Date.parse(name) is some(date) { return Evening.of_date(date) }
   number = try name.to_int()
   Evening.of_chapter(try chapters.first_where(chapter => chapter.number == number))
 }
@@ -27,3 +31,15 @@ pub fn Evening.of_chapter(chapter: Chapter) -> Evening {
     next: if chapter.number < chapters.size { chapter.number + 1 } else { none },
   }
 }
+
+pub fn Evening.of_date(date: Date) -> Evening {
+  Evening {
+    name: "{date}",
+    label: locale.date(date, :long),
+    title: "Tonight's visitors",
+    caption: "Everyone gets the same four tonight, and there'll be others tomorrow.",
+    night: dealer.deal(date.day_number()),
+  }
+}
+
+pub fn today() -> Date { locale.local_date(Clock.now()) else time.date(Clock.now()) }

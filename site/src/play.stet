@@ -1,7 +1,7 @@
 // The night that's being played.
 import router
 import widgets/toasts
-import ./evening { Evening }
+import ./evening { Evening, today }
 import ./journal
 import ./rules/advice { Advice, advise }
 import ./rules/draft { Draft }
@@ -35,7 +35,8 @@ fn find_evening() -> Evening {
     toasts.show("That link doesn't lead to a night that can be cleared, so here's another.")
   }
 
-  Evening.of_chapter(journal.first_sleepless() else fortnight.chapters[0])
+  chapter = journal.first_sleepless() else return Evening.of_date(today())
+  Evening.of_chapter(chapter)
 }
 
 // Everything that the player does comes through here, so a hint never outlives its moment.

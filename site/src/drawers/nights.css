@@ -23,6 +23,7 @@
 
 b { font: 1.05rem var(--font-heading) }
 small { display: block; color: var(--mist); font-size: .7rem; letter-spacing: .05em; word-spacing: .3em }
+small.note { font-size: .8rem; letter-spacing: 0; word-spacing: 0 }
 
 .mark {
   display: grid;

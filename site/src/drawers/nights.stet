@@ -1,11 +1,23 @@
 // The nights that there are to choose from.
 import ../art/picture { Picture }
+import ../evening { today }
 import ../journal
 import ../play
 import ../rules/dream { Dream }
 import ../rules/fortnight { Chapter, chapters }
 
 pub view Nights(on.leave) {
+  var date = today()
+
+  <a
+    class="night"
+    href="?night={@date}"
+    aria-current={if play.evening.name == "{@date}" { "page" }}
+    on.click={on.leave()}
+  >
+    <span class="mark"><Picture motif={:moon} width="22"/></span>
+    <span><b>"Tonight's visitors"</b><small class="note">"A new line every day"</small></span>
+  </a>
   <h3>"A fortnight of bad nights"</h3>
   <div class="fortnight">
     for chapter in chapters { <ChapterLink chapter={chapter} on.leave={on.leave()}/> }

@@ -1,4 +1,4 @@
-import test_tabs { css, open_tab }
+import test_tabs { css, open_tab, wait }
 import ../player { say, text_of, waiting }
 
 with test_tabs
@@ -42,4 +42,30 @@ test "a link to no night says so" {
   tab = open_tab("/?night={each("0", "15", "-1", "")}")
   expect waiting(tab) == "BILLS DEBT DRIP"
   expect tab.has_text(css(".toast"), "That link doesn't lead to a night")
+}
+
+test "tonight's line is the same for everyone, and changes with the date" {
+  tab = open_tab("/")
+  tab.click("Nights")
+  tab.click(css("b", text: "Tonight's visitors"))
+  tonight = waiting(tab)
+  expect tab.count(css(".word")) == 4
+  expect waiting(open_tab(tab.address(), browser: "friend")) == tonight
+
+  wait(24h)
+  tab.click("Nights")
+  tab.click(css("b", text: "Tonight's visitors"))
+  expect tab.count(css(".word")) == 4 and waiting(tab) != tonight
+}
+
+test "after the whole fortnight, the page opens at tonight's line" {
+  set_time_limit(120s)
+  tab = open_tab("/")
+  for chapter in chapters {
+    expect waiting(tab) == chapter.worries
+    say(tab, chapter.solution.lower_ascii())
+    tab.reload()
+  }
+
+  expect text_of(tab, "h2") == "Tonight's visitors"
 }
