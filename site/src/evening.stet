@@ -4,6 +4,8 @@ import time { Date }
 import ./rules/dealer
 import ./rules/fortnight { Chapter, chapters }
 import ./rules/night { Night }
+import ./rules/own
+import ./rules/words { show }
 
 // `name` is what follows "?night=" in its address, and `next` is the number of the night after.
 pub data Evening {
@@ -17,7 +19,11 @@ pub data Evening {
 
 pub fn Evening.named(name: Str) -> Evening? {
   if Date.parse(name) is some(date) { return Evening.of_date(date) }
-  number = try name.to_int()
+  number = name.to_int() else {
+    own_night = Evening.of_own_worries(name) catch _ { return none }
+    return own_night
+  }
+
   Evening.of_chapter(try chapters.first_where(chapter => chapter.number == number))
 }
 
@@ -39,6 +45,17 @@ pub fn Evening.of_date(date: Date) -> Evening {
     title: "Tonight's visitors",
     caption: "Everyone gets the same four tonight, and there'll be others tomorrow.",
     night: dealer.deal(date.day_number()),
+  }
+}
+
+pub fn Evening.of_own_worries(text: Str) -> Evening {
+  night = own.night_of(text)
+  Evening {
+    name: night.worries.map(worry => show(worry)).join("-"),
+    label: "A night of your own",
+    title: "What's on your mind",
+    caption: "They look fierce, but they've been checked, and every one can be sent away.",
+    night,
   }
 }
 

@@ -5,6 +5,7 @@ import ../journal
 import ../play
 import ../rules/dream { Dream }
 import ../rules/fortnight { Chapter, chapters }
+import ./own_worries { OwnWorries }
 
 pub view Nights(on.leave) {
   var date = today()
@@ -18,6 +19,8 @@ pub view Nights(on.leave) {
     <span class="mark"><Picture motif={:moon} width="22"/></span>
     <span><b>"Tonight's visitors"</b><small class="note">"A new line every day"</small></span>
   </a>
+  <h3>"Or bring your own worries"</h3>
+  <OwnWorries on.leave={on.leave()}/>
   <h3>"A fortnight of bad nights"</h3>
   <div class="fortnight">
     for chapter in chapters { <ChapterLink chapter={chapter} on.leave={on.leave()}/> }

@@ -1,9 +1,22 @@
 // The screen that takes the room's place once the sleeper has drifted off.
+import browser
+import widgets/toasts
 import ../drawers/menu
 import ../play
 import ../rules/dream { Dream }
 import ./scene { Scene }
 import ./verse { Verse }
+
+action copy_link() {
+  skip if running
+
+  link = "{window.location.origin}{window.location.pathname}?night={play.evening.name}"
+  if await Clipboard.write(link) {
+    toasts.show("Copied. See what a friend makes of the same worries.")
+  } else {
+    toasts.show("This browser wouldn't copy it. The link is {link}", duration: 0s)
+  }
+}
 
 pub view Asleep(dream: Dream) {
   <section class="asleep">
@@ -22,6 +35,7 @@ pub view Asleep(dream: Dream) {
     </p>
     <div class="onward">
       <button class="quiet" on.click={play.start_over()}>"Dream it differently"</button>
+      <button class="quiet" on.click={copy_link()}>"Copy a link to this night"</button>
       if play.evening.next is some(number) {
         <a class="glowing" href="?night={number}">"Next night"</a>
       } else {

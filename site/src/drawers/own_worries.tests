@@ -1,0 +1,38 @@
+import test_tabs { css, open_tab }
+import ../player { say, text_of, waiting }
+
+with test_tabs
+
+test "your own worries make a night, which can be sent to a friend" {
+  tab = open_tab("/")
+  tab.click("Nights")
+  tab.type("Your worries", "rent, boss")
+  tab.click("Let them in")
+  expect waiting(tab) == "RENT BOSS" and text_of(tab, ".count") == "3 mutters left"
+
+  say(tab, "rt bm")
+  tab.click("Fall asleep")
+  expect text_of(tab, ".figment") == "TENT | MOSS"
+  tab.click("Copy a link to this night")
+  expect (tab.copied() else "").ends_with("/?night=RENT-BOSS")
+  expect waiting(open_tab("/?night=RENT-BOSS", browser: "friend")) == "RENT BOSS"
+}
+
+test "worries that won't do are explained, and the game stays as it was" {
+  tab = open_tab("/")
+  say(tab, "bh")
+  tab.click("Nights")
+  tab.click("Let them in")
+  expect text_of(tab, "form p") == "Nothing on your mind? Name at least one worry."
+  tab.type("Your worries", "tax moon")
+  expect text_of(tab, "form p") == ""
+  tab.press("enter")
+  expect text_of(tab, "form p") == "MOON is gentle already."
+  tab.click("Close")
+  expect waiting(tab) == "DEHT DRIP"
+}
+
+test "a link can't bring in a line that has no solution" {
+  tab = open_tab("/?night=TAX-ZZZ")
+  expect waiting(tab) == "BILLS DEBT DRIP" and tab.count(css(".toast")) == 1
+}
