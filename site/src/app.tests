@@ -135,3 +135,9 @@ test "the cat isn't credited with a mutter that the player has changed" {
   tab.press("x")
   expect text_of(tab, ".narration") == "Nobody would leave yet."
 }
+
+test "the help gives the rules and the keys" {
+  tab = open_tab("/")
+  tab.click("How to play")
+  expect tab.is_visible("Gentle words wander off") and tab.is_visible("Ask the cat for a hint")
+}

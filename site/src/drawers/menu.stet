@@ -3,18 +3,21 @@ import icons { Icon }
 import ./book { Book }
 import ./drawer { Drawer }
 import ./gallery { Gallery }
+import ./help { Help }
 import ./nights { Nights }
 
 pub table Topic | title: Str {
   nights        | "Nights"
   dreams        | "Dreams"
   book          | "Gentle words"
+  help          | "How to play"
 }
 
 table icon_of(topic: Topic) -> icons.Drawing {
   :nights => icons.moon_star
   :dreams => icons.cloud
   :book   => icons.book_open
+  :help   => icons.circle_question_mark
 }
 
 var opened: Topic? = none
@@ -37,6 +40,7 @@ pub view Menu() {
         :nights => <Nights on.leave={close()}/>
         :dreams => <Gallery/>
         :book => <Book/>
+        :help => <Help/>
       }
     </Drawer>
   }
