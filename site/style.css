@@ -13,6 +13,11 @@
   --rose: #ffb9c2;
 }
 
+/* On a computer the whole room grows and shrinks with the window, so that all of it is in sight. */
+@media (min-width: 900px) {
+  html { font-size: clamp(85%, min(2vh, 1.4vw), 150%) }
+}
+
 body {
   margin: 0;
   background: #14122e;

@@ -62,4 +62,5 @@
 
 @media (max-width: 640px) {
   .alphabet { --across: 9 }
+  .patch { height: 2.25rem }
 }

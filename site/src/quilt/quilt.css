@@ -28,10 +28,10 @@ h3 { font-size: 2rem }
 .asleep { width: 1.5rem; margin-top: -.5rem }
 
 @media (min-width: 900px) {
-  .actions .cat { position: absolute; top: -4.6rem; right: 6%; flex-direction: column; gap: 0 }
+  .actions .cat { position: absolute; z-index: 1; top: -2.4rem; right: 6%; flex-direction: column; gap: 0 }
   .actions .cat:hover { background: none; color: var(--gold) }
   .actions .cat[aria-disabled=true] { color: transparent; opacity: 1 }
-  .asleep { width: 7.5rem; transform-origin: bottom; animation: breathe 5s ease-in-out infinite }
+  .asleep { width: 7.5rem; margin-top: -2.7rem; pointer-events: none; transform-origin: bottom; animation: breathe 5s ease-in-out infinite }
 }
 
 @keyframes breathe {
@@ -39,6 +39,6 @@ h3 { font-size: 2rem }
 }
 
 @media (max-width: 640px) {
-  .middle { min-height: 14.2rem; gap: .3rem }
+  .middle { min-height: 13rem; gap: .3rem }
   .narration { display: grid; align-items: center; min-height: 2.5em; font-size: .95rem }
 }

@@ -1,5 +1,4 @@
 // The creature that carries a worry's letters.
-import ../rules/words { Word }
 
 pub type Mood = cross | muddled | startled | hopeful | knotted
 
@@ -26,16 +25,16 @@ table brows(mood: Mood) -> Str {
   :knotted              => "M40 60l20-8M100 60l-20-8"
 }
 
-// A worry's color comes from its name. Its shape goes by its place, so no two neighbors match.
-pub view Monster(name: Word, place: Int, mood: Mood) {
-  live hue = 170 + (name.sum(letter => Int(letter)) * 37) % 180
-  live body = Body.all[place % Body.all.size]
+// Any five looks in a row have different shapes and colors.
+pub view Monster(look: Int, mood: Mood) {
+  live hue = 170 + look * 73 % 180
+  live body = Body.all[look % Body.all.size]
 
   <svg
     class="monster {mood.name}"
     viewBox="0 0 140 130"
     aria-hidden="true"
-    style.animation-delay="{place * -900}ms"
+    style.animation-delay="{look % 5 * -900}ms"
   >
     <path d={@body.trim} fill="hsl({@hue} 38% 68%)"/>
     <path d={@body.outline} fill="hsl({@hue} 30% 47%)"/>

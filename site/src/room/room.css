@@ -24,6 +24,7 @@ h2 { font-size: clamp(1.4rem, 4.2vmin, 2.6rem) }
 
 .line {
   position: relative;
+  z-index: 1;
   display: flex;
   justify-content: center;
   width: min(100%, 56rem);
@@ -42,7 +43,7 @@ h2 { font-size: clamp(1.4rem, 4.2vmin, 2.6rem) }
 
 /* On a phone, four or five worries stand in two rows. */
 @media (max-width: 640px) {
-  .line { flex-wrap: wrap; row-gap: .6rem; --place-width: 33.3% }
+  .line { flex-wrap: wrap; row-gap: .6rem; margin-bottom: .6rem; --place-width: 33.3% }
   .of-2, .of-4 { --place-width: 44% }
-  .of-4, .of-5 { --figure-height: 3.9rem }
+  .of-4, .of-5 { --figure-height: 3.5rem; margin-bottom: 0 }
 }

@@ -4,6 +4,9 @@ import ./scenery { BedsideLamp, NightWindow }
 import ./worry { Worry }
 
 pub view Room() {
+  // Each night has a different cast.
+  live first_look = play.game.night.worries[0].sum(letter => Int(letter))
+
   <section class="room">
     <div class="lamp"><BedsideLamp/></div>
     <div class="window"><NightWindow/></div>
@@ -15,7 +18,7 @@ pub view Room() {
     <ol class="line of-{play.game.line.size}" aria-label="Worries">
       for place, worry in play.game.night.worries key (place, worry) {
         <Worry
-          place={place}
+          look={@first_look + place}
           original={worry}
           word={play.game.line[place]}
           preview={play.preview[place]}

@@ -45,10 +45,10 @@ p.bubble { grid-template-columns: auto }
   font: 1.05rem var(--font-heading);
 }
 
-@container (max-width: 150px) {
+@container (max-width: 10.5rem) {
   .bubble { grid-template-columns: auto auto; row-gap: 1px; height: 4.1rem; border-radius: 1.1rem }
 }
 
-@media (max-width: 640px), (max-height: 720px) {
+@media (max-width: 640px), (max-height: 660px) {
   .bubble { height: 4.1rem; margin-bottom: .6rem }
 }

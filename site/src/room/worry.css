@@ -57,6 +57,7 @@
   line-height: 1.5;
 }
 
+.gone .thoughts { visibility: hidden }
 .creature { height: 100% }
 .gone .creature { opacity: 0; scale: .4; transition: .5s }
 

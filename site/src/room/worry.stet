@@ -7,7 +7,7 @@ import ../rules/words { Letter, Word, show, show_letter }
 import ./monster { Monster, Mood }
 import ./thoughts { Thoughts }
 
-pub view Worry(place: Int, original: Word, word: Word, preview: Word) {
+pub view Worry(look: Int, original: Word, word: Word, preview: Word) {
   live has_left = is_gentle(word)
   live could_become = wishes.of(preview)
 
@@ -19,10 +19,10 @@ pub view Worry(place: Int, original: Word, word: Word, preview: Word) {
   }
 
   <li class="worry" class.gone={@has_left} class.gentle={is_gentle(preview)}>
-    if not @has_left { <Thoughts word={preview} wishes={@could_become}/> }
+    <div class="thoughts"><Thoughts word={preview} wishes={@could_become}/></div>
     <div class="figure">
       <div class="creature">
-        <Monster name={original} place={place} mood={mood()}/>
+        <Monster look={look} mood={mood()}/>
       </div>
       if gentle.find(word) is some(found) { <Picture class="wanderer" motif={found.motif}/> }
     </div>
