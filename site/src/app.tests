@@ -141,3 +141,18 @@ test "the help gives the rules and the keys" {
   tab.click("How to play")
   expect tab.is_visible("Gentle words wander off") and tab.is_visible("Ask the cat for a hint")
 }
+
+test "Enter still says the mutter after a stray click" {
+  tab = open_tab("/")
+  tab.press("b")
+  tab.press("h")
+  tab.click(css(".caption"))
+  tab.press("enter")
+  expect text_of(tab, ".said") == "B→H"
+}
+
+test "a restless sleeper can't break the page" {
+  set_time_limit(120s)
+  tab = open_tab(each("/", "/?night=BILLS"))
+  tab.run_random_steps(80)
+}

@@ -18,11 +18,14 @@ pub fn press(event: KeyEvent) {
     some(:erase) => play.erase()
     some(:take_back) => play.take_back()
     some(:ask_the_cat) => play.ask_the_cat()
-    none => type_letter(event)
+    none => spell_out(event)
   }
 }
 
-fn type_letter(event: KeyEvent) {
+fn spell_out(event: KeyEvent) {
   if event.ctrl or event.meta or event.alt or event.repeat { return }
   if words.parse(event.key) is some([letter]) { play.choose(letter) }
+
+  // A button that has the focus keeps Enter for itself.
+  if event.key == "Enter" and event.target_is_self { play.mutter() }
 }

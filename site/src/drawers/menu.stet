@@ -1,5 +1,6 @@
 // The buttons along the top, and the drawer that each one opens.
 import icons { Icon }
+import ../play
 import ./book { Book }
 import ./drawer { Drawer }
 import ./gallery { Gallery }
@@ -26,6 +27,13 @@ pub fn open(topic: Topic) { @opened = topic }
 
 fn close() { @opened = none }
 
+fn leave_for_a_night() {
+  close()
+
+  // If it's the night that has just ended, the address won't change, so nothing else would do this.
+  if play.stage != :muttering { play.start_over() }
+}
+
 pub view Menu() {
   <nav>
     for topic in Topic.all {
@@ -37,7 +45,7 @@ pub view Menu() {
   if @opened is some(topic) {
     <Drawer title={topic.title} on.close={close()}>
       match topic {
-        :nights => <Nights on.leave={close()}/>
+        :nights => <Nights on.leave={leave_for_a_night()}/>
         :dreams => <Gallery/>
         :book => <Book/>
         :help => <Help/>

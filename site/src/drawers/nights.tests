@@ -69,3 +69,12 @@ test "after the whole fortnight, the page opens at tonight's line" {
 
   expect text_of(tab, "h2") == "Tonight's visitors"
 }
+
+test "choosing the night that you're dreaming of starts it again" {
+  tab = open_tab("/?night=2")
+  say(tab, "tk ke")
+  tab.click("Fall asleep")
+  tab.click("Nights")
+  tab.click(css("dialog a[href='?night=2']"))
+  expect waiting(tab) == "LATE TASK"
+}
