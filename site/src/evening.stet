@@ -43,7 +43,7 @@ pub fn Evening.of_date(date: Date) -> Evening {
     name: "{date}",
     label: locale.date(date, :long),
     title: "Tonight's visitors",
-    caption: "Everyone gets the same four tonight, and there'll be others tomorrow.",
+    caption: "Every sleeper gets the same four, and each new day brings others.",
     night: dealer.deal(date.day_number()),
   }
 }

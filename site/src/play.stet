@@ -3,11 +3,13 @@ import router
 import widgets/toasts
 import ./evening { Evening, today }
 import ./journal
+import ./music_box
 import ./rules/advice { Advice, advise }
 import ./rules/draft { Draft }
 import ./rules/dream { Dream }
 import ./rules/fortnight
 import ./rules/game { Game }
+import ./rules/line { waiting }
 import ./rules/words { Letter }
 
 pub var evening = Evening.of_chapter(fortnight.chapters[0])
@@ -64,8 +66,10 @@ pub fn erase() { set_draft(@draft.without_last()) }
 pub fn mutter() {
   :ready(said) = @draft else return
   set_draft(:blank)
+  were_waiting = waiting(@game.line).size
   if not @game.mutter(said) { return }
   if @stage == :cleared { journal.record(@game) }
+  if waiting(@game.line).size < were_waiting { music_box.farewell() } else { music_box.murmur() }
 }
 
 pub fn ask_the_cat() {
@@ -87,4 +91,7 @@ pub fn start_over() {
   @game = Game(@evening.night)
 }
 
-pub fn fall_asleep() { @is_asleep = true }
+pub fn fall_asleep() {
+  @is_asleep = true
+  music_box.lullaby()
+}

@@ -2,5 +2,5 @@ nav { display: flex }
 
 @media (max-width: 860px) {
   span { display: none }
-  nav .quiet { padding-inline: .5rem; font-size: 1.05rem }
+  nav :global(.quiet) { padding-inline: .45rem; font-size: 1.05rem }
 }

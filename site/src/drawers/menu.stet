@@ -1,5 +1,6 @@
 // The buttons along the top, and the drawer that each one opens.
 import icons { Icon }
+import ../music_box { SoundSwitch }
 import ../play
 import ./book { Book }
 import ./drawer { Drawer }
@@ -41,6 +42,7 @@ pub view Menu() {
         <Icon name={icon_of(topic)}/><span>{topic.title}</span>
       </button>
     }
+    <SoundSwitch/>
   </nav>
   if @opened is some(topic) {
     <Drawer title={topic.title} on.close={close()}>
