@@ -1,9 +1,10 @@
-// A few soft notes, and the switch that silences them.
+// A few soft notes, and their switch.
 import browser
 import icons { Icon }
 import storage
 
-live is_on = storage.slot("worries-at-the-bedside.sound", true)
+// Someone else may be asleep nearby, so the page is silent until it's asked.
+live is_on = storage.slot("worries-at-the-bedside.sound", false)
 
 // A browser allows sound only after a click or a key press, so this is made for the first note.
 var audio: AudioContext? = none
