@@ -44,7 +44,11 @@ pub spec fn replayed(line: Line, mutters: [Mutter]) -> Line {
   after(replayed(line, mutters[..mutters.size - 1]), last)
 }
 
-pub fn waiting(line: [Word]) -> List<Word> { line.filter(word => not is_gentle(word)) }
+pub fn waiting(line: [Word]) -> List<Word> {
+  claim every word in line { result.has(word) != is_gentle(word) }
+
+  line.filter(word => not is_gentle(word))
+}
 
 pub fn is_clear(line: [Word]) -> Bool {
   claim result == every word in line { is_gentle(word) }
@@ -58,6 +62,8 @@ pub fn has_letter(line: [Word], letter: Letter) -> Bool {
 }
 
 pub fn would_change(line: [Word], mutter: Mutter) -> Bool {
+  claim result == (after(line, mutter) != line)
+
   mutter.from != mutter.to and has_letter(line, mutter.from)
 }
 

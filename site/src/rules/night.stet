@@ -1,6 +1,6 @@
 // A night is a line of worries, together with the evidence that it can be cleared.
 import ./gentle { is_gentle }
-import ./line { Line, after_all, is_clear, replayed, would_change }
+import ./line { Line, after_all, is_clear, replayed }
 import ./words { Mutter }
 
 const spare_mutters = 1
