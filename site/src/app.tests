@@ -156,3 +156,11 @@ test "a restless sleeper can't break the page" {
   tab = open_tab(each("/", "/?night=BILLS"))
   tab.run_random_steps(80)
 }
+
+test "each farewell is told once, and then the night's count" {
+  tab = open_tab("/")
+  say(tab, "bh dt hn")
+  expect text_of(tab, ".narration") == "TENT wandered off. Still here: TRIP."
+  say(tab, "ie pe")
+  expect text_of(tab, ".narration") == "That took 5 mutters."
+}

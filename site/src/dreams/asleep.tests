@@ -43,3 +43,16 @@ test "taking a mutter back wakes the sleeper" {
   say(tab, "pe")
   expect tab.is_visible("Fall asleep")
 }
+
+test "each word of a dream has its own picture, in the order of the line" {
+  tab = open_tab("/")
+  say(tab, "bh dt hn ie pe")
+  tab.click("Fall asleep")
+
+  // The tree's crown is four discs, and each of the three hills has two.
+  circles = ["hill", "tent", "tree"].map(name => tab.count(css("[data-motif={name}] circle")))
+  expect circles == [6, 0, 4]
+  middles =
+    ["hill", "tent", "tree"].filter_map(name => tab.attribute(css("[data-motif={name}] text"), "x"))
+  expect middles == ["153", "399", "645"]
+}

@@ -43,3 +43,9 @@ test "it agrees with trying every pair of mutters" {
 
   expect fewest(line, 2) == [0, 1, 2].first_where(count => can_clear(line, count))
 }
+
+test "two letters trade places by way of a third, which is in neither word" {
+  var search = Search { words: [], wishes: [], effort: usual_effort, goals: spell_all("TEA") }
+  expect search.reach_goals(spell_all("ETA"), 2) is none
+  expect search.reach_goals(spell_all("ETA"), 3) == some(spell_mutters("EB TE BT"))
+}
