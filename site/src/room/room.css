@@ -27,7 +27,7 @@ h2 { font-size: clamp(1.4rem, 4.2vmin, 2.6rem) }
   z-index: 1;
   display: flex;
   justify-content: center;
-  width: min(100%, 56rem);
+  width: min(100%, 54rem);
   margin: 0;
   padding: 0 .25rem;
   list-style: none;

@@ -36,6 +36,7 @@ p.bubble { grid-template-columns: auto }
 .bubble.knotted { background: #5f3358; color: var(--rose); font-size: .95rem; font-style: italic }
 
 .goal { letter-spacing: .06em }
+.bubble .goal:only-of-type { grid-column: 1 / -1 }
 .goal b { color: var(--gold); text-decoration: underline 1px; text-underline-offset: .15em }
 
 .goals {

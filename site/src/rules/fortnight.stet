@@ -69,7 +69,7 @@ pub const chapters: List<Chapter> = [
   Chapter {
     number: 9,
     title: "Back at school",
-    caption: "Sometimes a letter has to step aside before it can go where it belongs.",
+    caption: "A letter can do one favor on its way to doing another.",
     worries: "TEST EXAM ESSAY",
     solution: "SN EB NO XE AK YS",
   },
