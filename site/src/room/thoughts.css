@@ -37,7 +37,8 @@ p.bubble { grid-template-columns: auto }
 
 .goal { letter-spacing: .06em }
 .bubble .goal:only-of-type { grid-column: 1 / -1 }
-.goal b { color: var(--gold); text-decoration: underline 1px; text-underline-offset: .15em }
+.goal b { color: var(--gold) }
+.bubble b { text-decoration: underline 1px; text-underline-offset: .15em }
 
 .goals {
   display: grid;
