@@ -16,6 +16,19 @@ pub fn Dream.earned_by(game: Game) -> Dream? {
   claim if result is some(dream) { dream.figments.map(figment => figment.word) == game.line }
   claim if result is some(dream) { dream.is_deep == (game.mutters.size <= game.night.par()) }
 
+  // Each figment names the worry that it came from, and has its own word's noun and picture.
+  claim if result is some(dream) {
+    dream.figments.map(figment => figment.worry) == game.night.worries
+  }
+
+  claim if result is some(dream) {
+    every figment in dream.figments {
+      gentle.find(figment.word) is some(entry)
+        and figment.noun == entry.noun
+        and figment.motif == entry.motif
+    }
+  }
+
   var figments: List<Figment> = []
   for place, word in game.line {
     entry = try gentle.find(word)

@@ -21,11 +21,19 @@ pub fn Game.new(night: Night) -> Game {
   Game { night, mutters: [], line: night.worries }
 }
 
-pub fn Game.mutters_left(self) -> Int { @night.allowed() - @mutters.size }
+pub fn Game.mutters_left(self) -> Int {
+  claim result >= 0 and @mutters.size + result == @night.allowed()
+
+  @night.allowed() - @mutters.size
+}
 
 pub fn Game.stage(self) -> Stage {
   // The player wins when the room is empty, even on the last mutter, and at no other time.
   claim (result == :cleared) == every word in @line { is_gentle(word) }
+
+  // The night is lost just when every mutter has been spent and a worry is still waiting.
+  claim (result == :out_of_mutters)
+    == (@mutters.size == @night.allowed() and any word in @line { not is_gentle(word) })
 
   if is_clear(@line) { return :cleared }
   if @mutters_left() == 0 { :out_of_mutters } else { :muttering }

@@ -34,3 +34,8 @@ test "taking a mutter back separates letters that it had merged, and recalls who
   game.take_back()
   expect shown(game.line) == "BILLS DEBT DRIP" and game.mutters_left() == 5
 }
+
+test "the game goes on while there's a mutter left, even past its par" {
+  expect played("").stage() == :muttering
+  expect played("BH DT HN IE").stage() == :muttering
+}

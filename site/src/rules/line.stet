@@ -40,12 +40,18 @@ pub fn after_all(line: Line, mutters: [Mutter]) -> Line {
 }
 
 pub spec fn replayed(line: Line, mutters: [Mutter]) -> Line {
+  claim result.size == line.size
+
   last = mutters.last() else return line
   after(replayed(line, mutters[..mutters.size - 1]), last)
 }
 
 pub fn waiting(line: [Word]) -> List<Word> {
   claim every word in line { result.has(word) != is_gentle(word) }
+
+  // Nobody joins the line, and those who are still in it keep their order.
+  claim every word in result { line.has(word) and not is_gentle(word) }
+  claim result == line.filter(word => not is_gentle(word))
 
   line.filter(word => not is_gentle(word))
 }
@@ -69,6 +75,12 @@ pub fn would_change(line: [Word], mutter: Mutter) -> Bool {
 
 // The words that are gentle in `later`, and were still waiting in `earlier`.
 pub fn leavers(earlier: [Word], later: [Word]) -> List<Word> {
+  require earlier.size == later.size
+  claim result
+    == range_list(0, later.size)
+      .filter(place => is_gentle(later[place]) and not is_gentle(earlier[place]))
+      .map(place => later[place])
+
   var found: List<Word> = []
   for place, word in later {
     if is_gentle(word) and not is_gentle(earlier[place]) { found.push(word) }

@@ -21,3 +21,8 @@ expect shown(waiting(spell_all("HILLS DEHT TREE DRIP"))) == "DEHT DRIP"
 expect is_clear(spell_all("HILLS TENT"))
 expect not is_clear(spell_all("HILLS DENT"))
 expect not has_letter(spell_all("HILLS DENT"), 'H')
+
+expect shown(waiting(spell_all("TAX HILLS BOSS TAX"))) == "TAX BOSS TAX"
+
+expect shown(leavers(spell_all("TREP HILLS TAX PEP"), spell_all("TREE HILLS TAX PET")))
+  == "TREE PET"

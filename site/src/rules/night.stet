@@ -26,7 +26,7 @@ pub fn Night.checked(worries: Line, solution: List<Mutter>) -> Night? {
 pub fn Night.par(self) -> Int { @solution.size }
 
 pub fn Night.allowed(self) -> Int {
-  claim result >= @solution.size
+  claim result == @solution.size + 1 and result == @par() + 1
 
   @par() + spare_mutters
 }
