@@ -1,4 +1,4 @@
-import test_tabs { css, open_tab, wait }
+import test_tabs { css, open_blank_tab, open_tab, wait }
 import ../player { say, text_of, waiting }
 
 with test_tabs
@@ -56,6 +56,31 @@ test "tonight's line is the same for everyone, and changes with the date" {
   tab.click("Nights")
   tab.click(css("b", text: "Tonight's visitors"))
   expect tab.count(css(".word")) == 4 and waiting(tab) != tonight
+}
+
+test "a date's link leads to the same night anywhere, in any language, and on any day" {
+  (zone, language) = each(("UTC", "en"), ("Pacific/Kiritimati", "tr"), ("Pacific/Pago_Pago", "ar"))
+  tab = open_blank_tab()
+  tab.set_time_zone(zone)
+  tab.set_language(language)
+  for _ in 0..2 {
+    tab.visit("/?night=2027-01-08")
+    expect waiting(tab) == "FLOOD GALE GAFFE RATS" and text_of(tab, ".count") == "6 mutters left"
+    tab.visit("/?night=1969-12-31")
+    expect waiting(tab) == "RATS RENT STORM PANIC"
+    wait(36h)
+  }
+}
+
+test "tonight goes by the sleeper's own calendar" {
+  // A test's clock starts just after 09:00 UTC on 2027-03-01.
+  (zone, date) = each(("UTC", "2027-03-01"), ("Pacific/Pago_Pago", "2027-02-28"))
+  tab = open_blank_tab()
+  tab.set_time_zone(zone)
+  tab.visit("/")
+  tab.click("Nights")
+  tab.click(css("b", text: "Tonight's visitors"))
+  expect tab.address().ends_with("?night={date}")
 }
 
 test "after the whole fortnight, the page opens at tonight's line" {
