@@ -30,12 +30,44 @@ fn Entry.dream(self) -> Dream? {
 
 pub fn Diary.dreams(self) -> List<Dream> { @entries.filter_map(entry => entry.dream()) }
 
-// A dream that comes again is kept once, with the fewest mutters that it has taken.
+spec fn is_same_dream(a: Entry, b: Entry) -> Bool {
+  a.worries == b.worries and a.dream()?.figments == b.dream()?.figments
+}
+
+spec fn is_as_good(entry: Entry, other: Entry) -> Bool {
+  is_same_dream(entry, other)
+    and if other.dream()?.is_deep == true { entry.dream()?.is_deep == true }
+}
+
+// The best comes first. Fewer mutters needn't mean a deeper sleep, since an entry that was saved
+// under another gentle list may have another par.
+fn Entry.rank(self) -> (Bool, Int) { (@dream()?.is_deep != true, @mutters.size) }
+
+// A dream that comes again is kept once, at its best.
 pub fn Diary.record(edit self, entry: Entry) {
+  // No dream is lost or moved, and a deep one never turns light.
+  claim every place, before in old @entries {
+    place < @entries.size and is_as_good(@entries[place], before)
+  }
+
+  // The new dream is there too, and is deep if it was earned so.
+  claim any kept in @entries { is_as_good(kept, entry) }
+
+  // An entry for any other dream is untouched, and one is added only if the dream is new.
+  claim every place, before in old @entries {
+    if not is_same_dream(before, entry) { @entries[place] == before }
+  }
+
+  claim if any before in old @entries { is_same_dream(before, entry) } {
+    @entries.size == old @entries.size
+  } else {
+    @entries == old @entries + [entry]
+  }
+
   figments = entry.dream()?.figments
   for edit kept in @entries {
     if kept.worries == entry.worries and kept.dream()?.figments == figments {
-      if entry.mutters.size < kept.mutters.size { kept = entry }
+      if entry.rank() < kept.rank() { kept = entry }
       return
     }
   }
