@@ -2,7 +2,9 @@ import site
 import widgets/toasts
 import ./drawers/menu { Menu }
 import ./dreams/asleep { Asleep }
+import ./journal
 import ./keys
+import ./music_box
 import ./play
 import ./quilt/quilt { Controls }
 import ./room/bed { Bed }
@@ -10,6 +12,9 @@ import ./room/room { Room }
 
 // The page works from any folder of any host.
 const config = site.Config { base: "./" }
+
+// Nothing is saved or erased except by recording a dream, or by the sound's switch.
+claim never uses Storage.set except [journal.record, music_box.SoundSwitch]
 
 view Page() {
   <div class="page dark" on.keydown={keys.press(event)}>

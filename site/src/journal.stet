@@ -15,12 +15,7 @@ pub fn record(game: Game) {
   @diary.change(it => it.record(entry))
 }
 
-// The latest deep dream of these worries, or else the latest light one.
-pub fn best_dream(worries: Line) -> Dream? {
-  found = @dreams.filter(dream => dream.figments.map(figment => figment.worry) == worries)
-  if found.last_where(dream => dream.is_deep) is some(deep) { return deep }
-  found.last()
-}
+pub fn best_dream(worries: Line) -> Dream? { Dream.best_of(@dreams, worries) }
 
 pub fn first_sleepless() -> Chapter? {
   chapters.first_where(chapter => best_dream(chapter.night().worries) is none)

@@ -3,6 +3,14 @@ import ./player { say, text_of, waiting }
 
 with test_tabs
 
+// An entry as the first version of the page saved it, in which a first letter became an H.
+fn saved_entry(first: u8) -> Text {
+  `{"worries":[[X,73,76,76,83]],"solution":[{"from":X,"to":72}],"mutters":[{"from":X,"to":72}]}`.replace(
+    "X",
+    "{first}",
+  )
+}
+
 test "a dream is kept as soon as the room is empty, and the next visit moves on" {
   tab = open_tab("/")
   say(tab, "bh dt hn ie pe")
@@ -55,4 +63,17 @@ test "a diary that can't be read doesn't stop the game" {
   say(tab, "tk ke")
   tab.click("Dreams")
   expect tab.is_visible("1 dream so far, 1 from a deep sleep.")
+}
+
+test "a long diary from an earlier visit is read, and added to" {
+  tab = open_tab("/?night=2")
+  entries = "ABCDEFGJKNOPQRTUVWXYZ".bytes.map(saved_entry)
+  tab.store(:local, "worries-at-the-bedside.diary", `{"entries":[` + entries.join(",") + `]}`)
+  tab.reload()
+  say(tab, "tx xk ke")
+  tab.reload()
+  tab.click("Dreams")
+  expect tab.is_visible("22 dreams so far, 21 from a deep sleep.")
+  captions = tab.texts(css("figcaption"))
+  expect (captions[0], captions[1], captions[21]) == ("Once LATE, TASK", "Once ZILLS", "Once AILLS")
 }

@@ -93,6 +93,8 @@ test "after the whole fortnight, the page opens at tonight's line" {
   }
 
   expect text_of(tab, "h2") == "Tonight's visitors"
+  tab.click("Dreams")
+  expect tab.is_visible("14 dreams so far, 14 from a deep sleep.")
 }
 
 test "choosing the night that you're dreaming of starts it again" {

@@ -16,19 +16,47 @@ pub data Diary { entries: List<Entry> = [] }
 Diary is Json
 
 pub fn Entry.of(game: Game) -> Entry {
+  // What's written down gives back the very dream that was earned.
+  claim result.dream() == Dream.earned_by(game)
+
   Entry { worries: game.night.worries, solution: game.night.solution, mutters: game.mutters }
 }
 
+spec fn Entry.tells_of(self, game: Game) -> Bool {
+  @worries == game.night.worries and @solution == game.night.solution and @mutters == game.mutters
+}
+
 fn Entry.dream(self) -> Dream? {
+  claim every played: Game {
+    if @tells_of(played) { result == Dream.earned_by(played) }
+  }
+
   var game = Game(try Night.checked(@worries, @solution))
-  for mutter in @mutters {
+  for turn, mutter in @mutters {
+    invariant game.night.worries == @worries and game.night.solution == @solution
+    invariant game.mutters == @mutters[..turn]
+
     if not game.mutter(mutter) { return none }
+  }
+
+  prove every played: Game {
+    if @tells_of(played) { identical(played, game) }
   }
 
   Dream.earned_by(game)
 }
 
-pub fn Diary.dreams(self) -> List<Dream> { @entries.filter_map(entry => entry.dream()) }
+pub fn Diary.dreams(self) -> List<Dream> {
+  claim every entry in @entries {
+    if entry.dream() is some(dream) { result.has(dream) }
+  }
+
+  claim every dream in result {
+    any entry in @entries { entry.dream() == dream }
+  }
+
+  @entries.filter_map(entry => entry.dream())
+}
 
 spec fn is_same_dream(a: Entry, b: Entry) -> Bool {
   a.worries == b.worries and a.dream()?.figments == b.dream()?.figments

@@ -43,4 +43,18 @@ pub fn Dream.earned_by(game: Game) -> Dream? {
   Dream { figments, is_deep: game.mutters.size <= game.night.par() }
 }
 
+// The latest deep dream of these worries, or else the latest light one.
+pub fn Dream.best_of(dreams: [Dream], worries: [Word]) -> Dream? {
+  claim if result is some(best) { dreams.has(best) and best.is_of(worries) }
+  claim every dream in dreams {
+    if dream.is_of(worries) { result is some(best) and (best.is_deep or not dream.is_deep) }
+  }
+
+  found = dreams.filter(dream => dream.is_of(worries))
+  if found.last_where(dream => dream.is_deep) is some(deep) { return deep }
+  found.last()
+}
+
+fn Dream.is_of(self, worries: [Word]) -> Bool { @figments.map(figment => figment.worry) == worries }
+
 pub fn Figment.is_plural(self) -> Bool { @noun.ends_with("s") and not @noun.ends_with("ss") }

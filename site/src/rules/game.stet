@@ -14,6 +14,10 @@ pub type Game {
   // Nothing but the player's mutters changes the line, and there are never too many of them.
   claim @line == replayed(@night.worries, @mutters)
   claim @mutters.size <= @night.allowed()
+  // Each of them changed something, so they would all be heard if they were said again.
+  claim every turn, mutter in @mutters {
+    would_change(replayed(@night.worries, @mutters[..turn]), mutter)
+  }
 
 pub fn Game.new(night: Night) -> Game {
   claim result.night == night and result.mutters.is_empty() and result.line == night.worries
