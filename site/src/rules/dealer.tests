@@ -4,6 +4,7 @@ import time { Date }
 import ./gentle { is_gentle }
 import ./helpers { shown }
 import ./line { after_all, is_clear }
+import ./plain_search
 
 test "every worry in the pool could turn gentle, and is there once" {
   for worry in pool {
@@ -21,6 +22,7 @@ test "two months of nights are all different, and each is a short puzzle" {
     expect night.worries.size == 4 and night.allowed() <= 6
     expect night.par() < changes_one_by_one(night.worries)
     expect is_clear(after_all(night.worries, night.solution))
+    expect not plain_search.can_clear(night.worries, night.par() - 1)
   }
 }
 

@@ -2,6 +2,7 @@ import ./helpers { shown }
 
 expect shown(night_of(" tax,Boss - rent ").worries) == "TAX BOSS RENT"
 expect night_of("bills debt drip").allowed() == 5
+expect night_of("spam dust lost").allowed() == 5
 expect night_of("bills bills").par() == 1
 
 expect night_of(" , ") fails Refusal.no_worries

@@ -1,5 +1,7 @@
 import random
 import ./gentle
+import ./fortnight { chapters }
+import ./plain_search
 import ./words { spell_all, spell_mutters }
 
 fn fewest(line: Line, limit: Int) -> Int? {
@@ -42,6 +44,21 @@ test "it agrees with trying every pair of mutters" {
   }
 
   expect fewest(line, 2) == [0, 1, 2].first_where(count => can_clear(line, count))
+  expect fewest(line, 2) == plain_search.fewest(line, 2)
+}
+
+test "it agrees with the plain search, on lines of up to four worries and six mutters" {
+  set_time_limit(5m)
+  worries = chapters.flat_map(chapter => spell_all(chapter.worries))
+  var rng = random.new(each(0..100))
+  line = rng.sample(worries, Size(rng.between(2, 4)))
+  expect fewest(line, 6) == plain_search.fewest(line, 6)
+}
+
+test "the shortest way may lead to a word that's far down its list of wishes" {
+  line = spell_all("SPAM DUST LOST")
+  expect is_clear(after_all(line, spell_mutters("PL SC LS TK")))
+  expect fewest(line, 9) == 4
 }
 
 test "two letters trade places by way of a third, which is in neither word" {

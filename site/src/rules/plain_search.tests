@@ -1,0 +1,68 @@
+// A second opinion on whether a line can be cleared. It's written from the rules, and shares only
+// the gentle list with the solver, so keep it that way.
+//
+// It tries every gentle goal for each word, and then every mutter. Its one shortcut is that a
+// letter which has to go needs a mutter from it, and a letter which has to come needs a mutter to
+// it.
+import ./gentle { is_gentle }
+import ./words { Letter, Word, alphabet }
+
+pub fn can_clear(line: [Word], left: Int) -> Bool { has_goals(line, [], Needs {}, left) }
+
+pub fn fewest(line: [Word], limit: Int) -> Int? {
+  List.filled_by(limit + 1, count => count).first_where(count => can_clear(line, count))
+}
+
+// Each has a bit for each letter.
+data Needs { going: u32 = 0, coming: u32 = 0 }
+
+fn bit(letter: Letter) -> u32 { u32(1) << (letter - 'A') }
+
+fn Needs.adding(self, word: [Letter], goal: [Letter]) -> Needs {
+  var going = @going, coming = @coming
+  for i, letter in word {
+    if letter == goal[i] { continue }
+    going |= bit(letter)
+    coming |= bit(goal[i])
+  }
+
+  Needs { going, coming }
+}
+
+fn Needs.fit(self, left: Int) -> Bool {
+  @going.count_ones() <= left and @coming.count_ones() <= left
+}
+
+fn has_goals(line: [Word], goals: List<Word>, needs: Needs, left: Int) -> Bool {
+  word = line.get(goals.size) else return can_reach(line, goals, left)
+  gentle.all.any(entry => {
+    if entry.word.size != word.size { return false }
+    more = needs.adding(word, entry.word)
+    more.fit(left) and has_goals(line, goals + [entry.word], more, left)
+  })
+}
+
+fn can_reach(line: [Word], goals: [Word], left: Int) -> Bool {
+  if line == goals { return true }
+  var needs = Needs {}
+  for place, word in line { needs = needs.adding(word, goals[place]) }
+  if not needs.fit(left) { return false }
+
+  for from in alphabet {
+    if (needs.going & ~bit(from)).count_ones() >= left { continue }
+    for to in alphabet {
+      if (needs.coming & ~bit(to)).count_ones() >= left { continue }
+      next = line.map(word => {
+        if is_gentle(word) {
+          word
+        } else {
+          word.map(letter => if letter == from { to } else { letter })
+        }
+      })
+
+      if next != line and can_reach(next, goals, left - 1) { return true }
+    }
+  }
+
+  false
+}
