@@ -1,9 +1,9 @@
 // A second opinion on whether a line can be cleared. It's written from the rules, and shares only
 // the gentle list with the solver, so keep it that way.
 //
-// It tries every gentle goal for each word, and then every mutter. Its one shortcut is that a
-// letter which has to go needs a mutter from it, and a letter which has to come needs a mutter to
-// it.
+// It tries every gentle goal for each word, and then every mutter, with two shortcuts. Matching
+// letters never part. And a letter that has to go needs a mutter from it, while a letter that has to
+// come needs a mutter to it.
 import ./gentle { is_gentle }
 import ./words { Letter, Word, alphabet }
 
@@ -33,19 +33,31 @@ fn Needs.fit(self, left: Int) -> Bool {
   @going.count_ones() <= left and @coming.count_ones() <= left
 }
 
+fn must_part(word: [Letter], goal: [Letter]) -> Bool {
+  for i, letter in word {
+    if word.find(letter) is some(first) and goal[first] != goal[i] { return true }
+  }
+
+  false
+}
+
 fn has_goals(line: [Word], goals: List<Word>, needs: Needs, left: Int) -> Bool {
   word = line.get(goals.size) else return can_reach(line, goals, left)
   gentle.all.any(entry => {
     if entry.word.size != word.size { return false }
     more = needs.adding(word, entry.word)
-    more.fit(left) and has_goals(line, goals + [entry.word], more, left)
+    more.fit(left) and not must_part(word, entry.word) and has_goals(line, goals + [entry.word], more, left)
   })
 }
 
 fn can_reach(line: [Word], goals: [Word], left: Int) -> Bool {
   if line == goals { return true }
   var needs = Needs {}
-  for place, word in line { needs = needs.adding(word, goals[place]) }
+  for place, word in line {
+    if must_part(word, goals[place]) { return false }
+    needs = needs.adding(word, goals[place])
+  }
+
   if not needs.fit(left) { return false }
 
   for from in alphabet {
