@@ -23,3 +23,14 @@ pub fn find(word: Word) -> Gentle? {
 
   by_word.get(word)
 }
+
+pub fn words_where(is_wanted: fn(Word) -> Bool) -> List<Word> {
+  claim every word: Word { result.has(word) == (is_gentle(word) and is_wanted(word)) }
+
+  var found: List<Word> = []
+  for word, _ in by_word {
+    if is_wanted(word) { found.push(word) }
+  }
+
+  found
+}

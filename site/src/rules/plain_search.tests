@@ -2,8 +2,8 @@
 // the gentle list with the solver, so keep it that way.
 //
 // It tries every gentle goal for each word, and then every mutter, with two shortcuts. Matching
-// letters never part. And a letter that has to go needs a mutter from it, while a letter that has to
-// come needs a mutter to it.
+// letters never part. And a letter that has to go needs a mutter from it, while a letter that has
+// to come needs a mutter to it.
 import ./gentle { is_gentle }
 import ./words { Letter, Word, alphabet }
 
@@ -46,7 +46,9 @@ fn has_goals(line: [Word], goals: List<Word>, needs: Needs, left: Int) -> Bool {
   gentle.all.any(entry => {
     if entry.word.size != word.size { return false }
     more = needs.adding(word, entry.word)
-    more.fit(left) and not must_part(word, entry.word) and has_goals(line, goals + [entry.word], more, left)
+    more.fit(left)
+      and not must_part(word, entry.word)
+      and has_goals(line, goals + [entry.word], more, left)
   })
 }
 

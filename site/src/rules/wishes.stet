@@ -1,5 +1,5 @@
 // The gentle words that a waiting word could still become.
-import ./gentle
+import ./gentle { is_gentle }
 import ./words { Letter, Mutter, Word }
 
 // `changes` is the number of different letters that would have to become others.
@@ -34,9 +34,19 @@ pub proof fn stays_ruled_out(word: Word, goal: Word, mutter: Mutter) {
 
 // The nearest come first, and those that are as near as each other are in alphabetical order.
 pub fn of(word: [Letter]) -> List<Wish> {
-  gentle.all
-    .filter(entry => can_become(word, entry.word))
-    .map(entry => Wish { word: entry.word, changes: count_changes(word, entry.word) })
+  // They're just the gentle words that haven't been ruled out.
+  claim every wish in result { is_gentle(wish.word) and can_become(word, wish.word) }
+  claim every goal: Word {
+    if is_gentle(goal) and can_become(word, goal) {
+      any wish in result { wish.word == goal }
+    }
+  }
+
+  tested claim every i in 1..result.size { result[i - 1].changes <= result[i].changes }
+
+  gentle
+    .words_where(goal => can_become(word, goal))
+    .map(goal => Wish { word: goal, changes: count_changes(word, goal) })
     .sorted_by(wish => (wish.changes, wish.word[..]))
 }
 

@@ -12,3 +12,9 @@ expect not can_become(spell("TAX"), spell("TEAS"))
 expect nearest("BILLS", 5) == ["BELLS 1", "HILLS 1", "MILLS 1", "ROLLS 2", "BLOOM 3"]
 
 test "a word that has been merged too far has no wishes" { expect of(spell("EEEE")).is_empty() }
+
+test "a word with no matching letters wishes for every gentle word of its size" {
+  word = spell(each("TAX", "DEBT", "CRASH"))
+  expect of(word).map(wish => wish.word).sorted()
+    == gentle.all.map(entry => entry.word).filter(goal => goal.size == word.size).sorted()
+}
