@@ -46,6 +46,13 @@ pub spec fn replayed(line: Line, mutters: [Mutter]) -> Line {
   after(replayed(line, mutters[..mutters.size - 1]), last)
 }
 
+// No fewer mutters than this can clear the line, whichever they are.
+pub spec fn needs_at_least(line: Line, count: Int) -> Bool {
+  every plan: List<Mutter> {
+    if is_clear(replayed(line, plan)) { plan.size >= count }
+  }
+}
+
 pub fn waiting(line: [Word]) -> List<Word> {
   claim every word in line { result.has(word) != is_gentle(word) }
 

@@ -3,11 +3,16 @@
 // There are hundreds of possible mutters at each turn, so it works from the other end. It first
 // chooses a gentle goal for each word, keeping only the choices that `Links` doesn't rule out, and
 // then looks for an order of mutters that reaches those goals.
+import ./chains { joins, joins_a_word_to_its_fate, joins_all, joins_its_own, joins_words }
 import ./gentle { is_gentle }
-import ./line { Line, after, after_all, has_letter, is_clear, replayed, waiting }
+import ./line { Line, after, after_all, has_letter, is_clear, needs_at_least, replayed, waiting }
 import ./links { Links }
+import ./plans { clears, each_word_meets_its_fate, fate, fate_is_never_ruled_out, leads_to }
+import ./tidy { first_unused, is_tidy, is_unused, is_worth_trying, tidied, tidy_plan_leads_there }
 import ./wishes { Wish, can_become }
-import ./words { Mutter, Word, alphabet }
+import ./words { Letter, Mutter, Word, alphabet }
+
+part solver_proofs
 
 pub type Answer = found(List<Mutter>) | impossible | gave_up
 
@@ -18,17 +23,28 @@ const effort_of_a_mutter = 40
 pub fn solve(line: Line, limit: Int, effort: Int = usual_effort) -> Answer {
   claim if result is :found(plan) { plan.size <= limit and is_clear(replayed(line, plan)) }
 
+  // Unless it gives up, it misses nothing: no plan is shorter, and "impossible" is the truth.
+  claim if result is :found(plan) { needs_at_least(line, plan.size) }
+  claim if result is :impossible { needs_at_least(line, limit + 1) }
+
   words = waiting(line)
   var search = Search { words, wishes: words.map(word => wishes.of(word)), effort }
+  prove has_every_wish(search.words, search.wishes)
+  proof a_word_needs_a_wish(line, search.wishes)
   if search.wishes.any(choices => choices.is_empty()) { return :impossible }
 
   for length in 0..=limit {
+    invariant search.words == waiting(line) and has_every_wish(search.words, search.wishes)
+    invariant search.goals.is_empty() and search.links.pairs.is_empty()
+    invariant needs_at_least(line, length)
+
     if search.choose_goals(length) is some(plan) {
       if plan.size > limit or not is_clear(after_all(line, plan)) { panic("the plan is wrong") }
       return :found(plan)
     }
 
     if search.effort <= 0 { return :gave_up }
+    proof tidy_plans_are_enough(line, length)
   }
 
   :impossible
@@ -45,17 +61,37 @@ type Search {
 }
 
 fn Search.choose_goals(edit self, length: Int) -> List<Mutter>? {
+  proved require has_every_wish(@words, @wishes) and @goals.size <= @words.size
+  proved require are_forced(@links.pairs, @words, @goals)
+  claim @words == old @words and @wishes == old @wishes and @effort <= old @effort
+  claim if result is some(plan) { plan.size <= max(0, length) }
+  claim if result is none { @goals == old @goals and @links.pairs == old @links.pairs }
+  claim if result is none and @effort > 0 { leads_nowhere(@words, @goals, length) }
+
   place = @goals.size
   if place == @words.size {
     @dead_ends = Set()
+    proof all_goals_are_chosen(@words, @goals, length)
     return @reach_goals(copy @words, length)
   }
 
   links_before = @links.count()
   @effort -= @wishes[place].size
   for choice in 0..@wishes[place].size {
+    invariant @words == old @words and @wishes == old @wishes and @effort <= old @effort
+    invariant @goals == old @goals and @links.pairs == old @links.pairs
+    invariant if @effort > 0 {
+      every tried in 0..choice {
+        leads_nowhere(@words, @goals + [@wishes[place][tried].word], length)
+      }
+    }
+
     if @effort <= 0 { return none }
     @links.join(@words[place], @wishes[place][choice].word)
+    spec chosen = @goals + [@wishes[place][choice].word]
+    proof any_plan_joins(@words[place])
+    prove are_forced(@links.pairs, @words, chosen)
+    prove if @links.count() > length { leads_nowhere(@words, chosen, length) }
     if @links.count() <= length {
       @goals.push(@wishes[place][choice].word)
       if @choose_goals(length) is some(plan) { return plan }
@@ -65,15 +101,36 @@ fn Search.choose_goals(edit self, length: Int) -> List<Mutter>? {
     @links.rewind(links_before)
   }
 
+  proof if @effort > 0 { all_wishes_are_tried(@words, @wishes, @goals, length) }
   none
 }
 
 fn Search.reach_goals(edit self, line: Line, left: Int) -> List<Mutter>? {
+  proved require @effort <= 0 or are_dead_ends(@dead_ends, @goals)
+  claim identical(self, Search { ..old self, effort: @effort, dead_ends: @dead_ends })
+  claim @effort <= old @effort
+  claim if result is some(plan) { plan.size <= max(0, left) }
+  claim if result is none and @effort > 0 {
+    is_out_of_reach(line, @goals, left) and are_dead_ends(@dead_ends, @goals)
+  }
+
+  proof tidy_plans_lead_there(line, @goals)
   links = try links_to(line, @goals)
   if links.count() == 0 { return some([]) }
   if links.count() > left or @dead_ends.has((copy line, left)) { return none }
 
-  for mutter in worth_trying(line, @goals) {
+  mutters = worth_trying(line, @goals)
+  for tried, mutter in mutters {
+    invariant identical(self, Search { ..old self, effort: @effort, dead_ends: @dead_ends })
+    invariant @effort <= old @effort and (@effort <= 0 or are_dead_ends(@dead_ends, @goals))
+    invariant if @effort > 0 {
+      every plan: List<Mutter> {
+        if is_tidy(line, plan, @goals) and 0 < plan.size <= left {
+          not mutters[..tried].has(plan[0])
+        }
+      }
+    }
+
     // With no mutter to spare, none can be spent on joining two groups that needn't meet.
     if links.count() == left and not links.are_joined(mutter.from, mutter.to) { continue }
     @effort -= effort_of_a_mutter
@@ -87,8 +144,20 @@ fn Search.reach_goals(edit self, line: Line, left: Int) -> List<Mutter>? {
 
 // Returns none if some word can no longer become its goal.
 fn links_to(line: [Word], goals: [Word]) -> Links? {
+  claim every plan: List<Mutter> {
+    if leads_to(line, plan, goals) { result is some(links) and joins_all(plan, links.pairs) }
+  }
+
+  claim if line == goals { result is some(links) and links.pairs.is_empty() }
+
   var links = Links()
   for place, word in line {
+    invariant if line == goals { links.pairs.is_empty() }
+    invariant every plan: List<Mutter> {
+      if leads_to(line, plan, goals) { joins_all(plan, links.pairs) }
+    }
+
+    proof any_plan_joins(word)
     goal = goals[place]
     if word == goal { continue }
     if not can_become(word, goal) or is_gentle(word) { return none }
@@ -100,13 +169,40 @@ fn links_to(line: [Word], goals: [Word]) -> Links? {
 
 // The letters that are in no word and no goal are all alike, so one of them stands for the rest.
 fn worth_trying(line: [Word], goals: [Word]) -> List<Mutter> {
+  claim every mutter: Mutter {
+    if is_worth_trying(line, goals, mutter) { result.has(mutter) }
+  }
+
+  prove every letter: Letter { alphabet.has(letter) }
   var targets = alphabet.filter(letter => {
     line.any(word => word.has(letter)) or goals.any(goal => goal.has(letter))
   })
 
+  prove every letter: Letter { targets.has(letter) != is_unused(line, goals, letter) }
+  prove alphabet.first_where(letter => not targets.has(letter)) == first_unused(line, goals)
   if alphabet.first_where(letter => not targets.has(letter)) is some(spare) { targets.push(spare) }
+  prove every mutter: Mutter {
+    if is_worth_trying(line, goals, mutter) {
+      has_letter(line, mutter.from) and targets.has(mutter.to) and mutter.from != mutter.to
+    }
+  }
 
-  alphabet
-    .filter(from => has_letter(line, from))
-    .flat_map(from => targets.filter(to => to != from).map(to => Mutter { from, to }))
+  mutters_between(alphabet.filter(from => has_letter(line, from)), targets)
+}
+
+fn mutters_between(sources: [Letter], targets: [Letter]) -> List<Mutter> {
+  claim every from in sources {
+    every to in targets { from == to or result.has(Mutter { from, to }) }
+  }
+
+  var mutters: List<Mutter> = []
+  for done, from in sources {
+    invariant every source in sources[..done] {
+      every to in targets { source == to or mutters.has(Mutter { from: source, to }) }
+    }
+
+    mutters.append(targets.filter(to => to != from).map(to => Mutter { from, to }))
+  }
+
+  mutters
 }

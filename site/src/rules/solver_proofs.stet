@@ -1,0 +1,118 @@
+// The words and lemmas for proving that the solver misses nothing.
+part of solver
+
+spec fn has_every_wish(words: [Word], choices: [List<Wish>]) -> Bool {
+  choices.size == words.size and every place, word in words {
+    every goal: Word {
+      if is_gentle(goal) and can_become(word, goal) {
+        any wish in choices[place] { wish.word == goal }
+      }
+    }
+  }
+}
+
+// The plan takes the first few words to the goals that have been chosen for them.
+spec fn meets(plan: [Mutter], words: [Word], goals: [Word]) -> Bool {
+  goals.size <= words.size and every place, goal in goals { fate(words[place], plan) == goal }
+}
+
+spec fn are_forced(pairs: [Mutter], words: [Word], goals: [Word]) -> Bool {
+  every plan: List<Mutter> {
+    if meets(plan, words, goals) { joins_all(plan, pairs) }
+  }
+}
+
+// With these first goals, no tidy plan is short enough, whatever the other words become.
+spec fn leads_nowhere(words: Line, goals: [Word], length: Int) -> Bool {
+  every plan: List<Mutter> {
+    if meets(plan, words, goals)
+        and clears(words, plan)
+        and is_tidy(words, plan, replayed(words, plan)) {
+      plan.size > length
+    }
+  }
+}
+
+spec fn is_out_of_reach(line: Line, goals: [Word], left: Int) -> Bool {
+  every plan: List<Mutter> {
+    if is_tidy(line, plan, goals) { plan.size > left }
+  }
+}
+
+spec fn are_dead_ends(ends: Set<(Line, Int)>, goals: [Word]) -> Bool {
+  every end in ends { is_out_of_reach(end.0, goals, end.1) }
+}
+
+proof fn any_plan_joins(word: Word) {
+  claim every plan: List<Mutter> {
+    joins_words(plan, word, fate(word, plan)) and can_become(word, fate(word, plan))
+  } by {
+    joins_a_word_to_its_fate(plan, word)
+    fate_is_never_ruled_out(word, plan)
+  }
+}
+
+proof fn tidy_plans_lead_there(line: Line, goals: [Word]) {
+  claim every plan: List<Mutter> {
+    if is_tidy(line, plan, goals) { leads_to(line, plan, goals) and joins_all(plan, plan) }
+  } by {
+    tidy_plan_leads_there(line, plan, goals)
+    joins_its_own(plan)
+  }
+}
+
+proof fn all_goals_are_chosen(words: Line, goals: Line, length: Int) {
+  require goals.size == words.size
+  claim if is_out_of_reach(words, goals, length) { leads_nowhere(words, goals, length) }
+
+  prove every plan: List<Mutter> {
+    if meets(plan, words, goals) { replayed(words, plan) == goals }
+  } by {
+    each_word_meets_its_fate(words, plan)
+  }
+}
+
+proof fn all_wishes_are_tried(words: Line, choices: [List<Wish>], goals: Line, length: Int) {
+  require has_every_wish(words, choices), goals.size < words.size
+  require every wish in choices[goals.size] { leads_nowhere(words, goals + [wish.word], length) }
+  claim leads_nowhere(words, goals, length)
+
+  word = words[goals.size]
+  prove every plan: List<Mutter> {
+    if meets(plan, words, goals) and clears(words, plan) {
+      any wish in choices[goals.size] { meets(plan, words, goals + [wish.word]) }
+    }
+  } by {
+    fate_is_never_ruled_out(word, plan)
+    prove any wish in choices[goals.size] { wish.word == fate(word, plan) }
+  }
+}
+
+proof fn a_word_needs_a_wish(line: Line, choices: [List<Wish>]) {
+  require has_every_wish(waiting(line), choices)
+  claim every plan: List<Mutter> {
+    if is_clear(replayed(line, plan)) {
+      every place in 0..choices.size { not choices[place].is_empty() }
+    }
+  } by {
+    each_word_meets_its_fate(line, plan)
+    prove clears(waiting(line), plan)
+    prove every place, word in waiting(line) { not choices[place].is_empty() } by {
+      fate_is_never_ruled_out(word, plan)
+    }
+  }
+}
+
+proof fn tidy_plans_are_enough(line: Line, length: Int) {
+  require leads_nowhere(waiting(line), [], length)
+  claim needs_at_least(line, length + 1)
+
+  prove every plan: List<Mutter> {
+    if is_clear(replayed(line, plan)) { plan.size > length }
+  } by {
+    each_word_meets_its_fate(line, plan)
+    prove clears(waiting(line), plan)
+    prove meets(tidied(waiting(line), plan), waiting(line), [])
+    prove tidied(waiting(line), plan).size > length
+  }
+}
