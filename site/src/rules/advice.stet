@@ -1,6 +1,6 @@
 // What the cat says when it's asked.
 import ./game { Game }
-import ./line { after_all, is_clear, replayed }
+import ./line { Line, after_all, is_clear, needs_at_least, replayed }
 import ./solver { solve }
 import ./words { Mutter }
 
@@ -12,10 +12,29 @@ pub fn advise(game: Game) -> Advice {
     plan.size <= game.mutters_left() and is_clear(replayed(game.line, plan))
   }
 
+  // It only asks for mutters that were said, and taking them back does open a way.
+  claim if result is :go_back(steps) {
+    1 <= steps <= game.mutters.size
+      and not needs_at_least(line_before(game, steps), game.mutters_left() + steps + 1)
+  }
+
+  // Taking back fewer, or none, wouldn't do, unless the search ran out of effort there.
+  claim if result is :go_back(steps) {
+    every fewer in 0..steps {
+      seems_hopeless(line_before(game, fewer), game.mutters_left() + fewer)
+    }
+  }
+
   if way_on(game) is some(plan) { return :go_on(plan) }
 
   var earlier = copy game
   for steps in 1..game.mutters.size {
+    invariant earlier.night == game.night
+    invariant earlier.mutters == game.mutters[..game.mutters.size - steps + 1]
+    invariant every fewer in 0..steps {
+      seems_hopeless(line_before(game, fewer), game.mutters_left() + fewer)
+    }
+
     earlier.take_back()
     if way_on(earlier) is not none { return :go_back(steps) }
   }
@@ -23,7 +42,23 @@ pub fn advise(game: Game) -> Advice {
   :go_back(game.mutters.size)
 }
 
+spec fn line_before(game: Game, steps: Int) -> Line {
+  replayed(
+    game.night.worries,
+    game.mutters[..(game.mutters.size - steps).clamp(0, game.mutters.size)],
+  )
+}
+
+spec fn seems_hopeless(line: Line, left: Int) -> Bool {
+  needs_at_least(line, left + 1) or solve(line, left) is :gave_up
+}
+
 fn way_on(game: Game) -> List<Mutter>? {
+  claim if result is some(plan) {
+    plan.size <= game.mutters_left() and is_clear(replayed(game.line, plan))
+  }
+
+  claim if result is none { seems_hopeless(game.line, game.mutters_left()) }
   claim if game.mutters.is_empty() { result is not none }
 
   // While the rest of the night's own solution still works, there's no need to search.

@@ -1,6 +1,7 @@
 // Deals a fresh night from a seed.
 import random
 import ./fortnight
+import ./line { needs_at_least }
 import ./night { Night }
 import ./solver { solve }
 import ./wishes
@@ -21,6 +22,9 @@ const pool: List<Word> = spell_all("""
 
 // About one deal in ten makes a good puzzle. If none did, a hand-picked night would stand in.
 pub fn deal(seed: Int) -> Night {
+  // It can't be done in fewer. For a hand-picked night, that's left to the tests.
+  claim needs_at_least(result.worries, result.par()) or result == stand_in(seed)
+
   var rng = random.new(seed)
   for _ in 0..most_deals {
     worries = rng.sample(pool, worries_a_night)
@@ -31,6 +35,10 @@ pub fn deal(seed: Int) -> Night {
     if Night.checked(worries, plan) is some(night) { return night }
   }
 
+  stand_in(seed)
+}
+
+fn stand_in(seed: Int) -> Night {
   fortnight.chapters[seed.floor_mod(fortnight.chapters.size)].night()
 }
 

@@ -1,5 +1,6 @@
 // Makes a night out of the player's own worries, if they can be cleared.
 import ./gentle { is_gentle }
+import ./line { needs_at_least }
 import ./night { Night }
 import ./solver { solve }
 import ./wishes
@@ -18,6 +19,9 @@ pub type Refusal =
 
 // The words may have spaces, commas or hyphens between them.
 pub fn night_of(text: Str) -> Night {
+  // It can't be done in fewer.
+  claim if succeeds { needs_at_least(result.worries, result.par()) }
+
   var worries: List<Word> = []
   spaced = text.replace(",", " ").replace("-", " ")
   for typed in spaced.words() {
