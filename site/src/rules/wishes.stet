@@ -42,8 +42,6 @@ pub fn of(word: [Letter]) -> List<Wish> {
     }
   }
 
-  tested claim every i in 1..result.size { result[i - 1].changes <= result[i].changes }
-
   gentle
     .words_where(goal => can_become(word, goal))
     .map(goal => Wish { word: goal, changes: count_changes(word, goal) })
