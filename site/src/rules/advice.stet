@@ -29,11 +29,7 @@ pub fn advise(game: Game) -> Advice {
 
   var earlier = copy game
   for steps in 1..game.mutters.size {
-    invariant earlier.night == game.night
     invariant earlier.mutters == game.mutters[..game.mutters.size - steps + 1]
-    invariant every fewer in 0..steps {
-      seems_hopeless(line_before(game, fewer), game.mutters_left() + fewer)
-    }
 
     earlier.take_back()
     if way_on(earlier) is not none { return :go_back(steps) }

@@ -54,10 +54,7 @@ proof fn stays_in_its_group(plan: [Mutter], word: Word, rest: [Mutter]) {
   require joins_all(plan, rest)
   claim joins_words(plan, word, fate(word, rest))
 
-  if not rest.is_empty() {
-    stays_in_its_group(plan, heard(word, rest[0]), rest[1..])
-    prove joins_words(plan, word, heard(word, rest[0]))
-  }
+  if not rest.is_empty() { stays_in_its_group(plan, heard(word, rest[0]), rest[1..]) }
 }
 
 // Each mutter unseats at most one leader, and each pair can be given a different unseated letter.

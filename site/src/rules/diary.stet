@@ -39,10 +39,6 @@ fn Entry.dream(self) -> Dream? {
     if not game.mutter(mutter) { return none }
   }
 
-  prove every played: Game {
-    if @tells_of(played) { identical(played, game) }
-  }
-
   Dream.earned_by(game)
 }
 

@@ -53,11 +53,6 @@ pub fn Links.join(edit self, word: [Letter], goal: [Letter]) {
   }
 
   for i, letter in word {
-    invariant (old @pairs).is_prefix_of(@pairs)
-    invariant every plan: List<Mutter> {
-      if joins_all(plan, old @pairs) and joins_words(plan, word, goal) { joins_all(plan, @pairs) }
-    }
-
     (a, b) = (@last_of(letter), @last_of(goal[i]))
     if a == b { continue }
     @next[a - 'A'] = b
@@ -82,13 +77,7 @@ fn Links.last_of(self, letter: Letter) -> Letter {
   }
 
   var last = letter
-  while @next[last - 'A'] is some(next) {
-    invariant every plan: List<Mutter> {
-      if joins_all(plan, @pairs) { joins(plan, letter, last) }
-    }
-
-    last = next
-  }
+  while @next[last - 'A'] is some(next) { last = next }
 
   last
 }

@@ -54,8 +54,5 @@ proof fn last_is_heard_last(word: Word, plan: [Mutter]) {
 pub proof fn fate_is_never_ruled_out(word: Word, plan: [Mutter]) {
   claim can_become(word, fate(word, plan))
 
-  if not plan.is_empty() {
-    fate_is_never_ruled_out(heard(word, plan[0]), plan[1..])
-    if not can_become(word, fate(word, plan)) { stays_ruled_out(word, fate(word, plan), plan[0]) }
-  }
+  if not plan.is_empty() { fate_is_never_ruled_out(heard(word, plan[0]), plan[1..]) }
 }

@@ -29,12 +29,10 @@ pub fn solve(line: Line, limit: Int, effort: Int = usual_effort) -> Answer {
 
   words = waiting(line)
   var search = Search { words, wishes: words.map(word => wishes.of(word)), effort }
-  prove has_every_wish(search.words, search.wishes)
   proof a_word_needs_a_wish(line, search.wishes)
   if search.wishes.any(choices => choices.is_empty()) { return :impossible }
 
   for length in 0..=limit {
-    invariant search.words == waiting(line) and has_every_wish(search.words, search.wishes)
     invariant search.goals.is_empty() and search.links.pairs.is_empty()
     invariant needs_at_least(line, length)
 
@@ -66,6 +64,8 @@ fn Search.choose_goals(edit self, length: Int) -> List<Mutter>? {
   claim @words == old @words and @wishes == old @wishes and @effort <= old @effort
   claim if result is some(plan) { plan.size <= max(0, length) }
   claim if result is none { @goals == old @goals and @links.pairs == old @links.pairs }
+
+  // If it finds nothing, and hasn't run out of effort, there was nothing to find.
   claim if result is none and @effort > 0 { leads_nowhere(@words, @goals, length) }
 
   place = @goals.size
@@ -78,7 +78,6 @@ fn Search.choose_goals(edit self, length: Int) -> List<Mutter>? {
   links_before = @links.count()
   @effort -= @wishes[place].size
   for choice in 0..@wishes[place].size {
-    invariant @words == old @words and @wishes == old @wishes and @effort <= old @effort
     invariant @goals == old @goals and @links.pairs == old @links.pairs
     invariant if @effort > 0 {
       every tried in 0..choice {
@@ -88,10 +87,13 @@ fn Search.choose_goals(edit self, length: Int) -> List<Mutter>? {
 
     if @effort <= 0 { return none }
     @links.join(@words[place], @wishes[place][choice].word)
-    spec chosen = @goals + [@wishes[place][choice].word]
+
+    // A goal that's passed over here needs more mutters than there are.
     proof any_plan_joins(@words[place])
-    prove are_forced(@links.pairs, @words, chosen)
-    prove if @links.count() > length { leads_nowhere(@words, chosen, length) }
+    prove if @links.count() > length {
+      leads_nowhere(@words, @goals + [@wishes[place][choice].word], length)
+    }
+
     if @links.count() <= length {
       @goals.push(@wishes[place][choice].word)
       if @choose_goals(length) is some(plan) { return plan }
@@ -121,7 +123,6 @@ fn Search.reach_goals(edit self, line: Line, left: Int) -> List<Mutter>? {
 
   mutters = worth_trying(line, @goals)
   for tried, mutter in mutters {
-    invariant identical(self, Search { ..old self, effort: @effort, dead_ends: @dead_ends })
     invariant @effort <= old @effort and (@effort <= 0 or are_dead_ends(@dead_ends, @goals))
     invariant if @effort > 0 {
       every plan: List<Mutter> {
@@ -152,11 +153,6 @@ fn links_to(line: [Word], goals: [Word]) -> Links? {
 
   var links = Links()
   for place, word in line {
-    invariant if line == goals { links.pairs.is_empty() }
-    invariant every plan: List<Mutter> {
-      if leads_to(line, plan, goals) { joins_all(plan, links.pairs) }
-    }
-
     proof any_plan_joins(word)
     goal = goals[place]
     if word == goal { continue }
@@ -196,11 +192,7 @@ fn mutters_between(sources: [Letter], targets: [Letter]) -> List<Mutter> {
   }
 
   var mutters: List<Mutter> = []
-  for done, from in sources {
-    invariant every source in sources[..done] {
-      every to in targets { source == to or mutters.has(Mutter { from: source, to }) }
-    }
-
+  for from in sources {
     mutters.append(targets.filter(to => to != from).map(to => Mutter { from, to }))
   }
 

@@ -84,7 +84,6 @@ proof fn all_wishes_are_tried(words: Line, choices: [List<Wish>], goals: Line, l
     }
   } by {
     fate_is_never_ruled_out(word, plan)
-    prove any wish in choices[goals.size] { wish.word == fate(word, plan) }
   }
 }
 
@@ -96,7 +95,6 @@ proof fn a_word_needs_a_wish(line: Line, choices: [List<Wish>]) {
     }
   } by {
     each_word_meets_its_fate(line, plan)
-    prove clears(waiting(line), plan)
     prove every place, word in waiting(line) { not choices[place].is_empty() } by {
       fate_is_never_ruled_out(word, plan)
     }
@@ -111,8 +109,9 @@ proof fn tidy_plans_are_enough(line: Line, length: Int) {
     if is_clear(replayed(line, plan)) { plan.size > length }
   } by {
     each_word_meets_its_fate(line, plan)
-    prove clears(waiting(line), plan)
     prove meets(tidied(waiting(line), plan), waiting(line), [])
+
+    // The search would have found this one, which is no longer than the plan.
     prove tidied(waiting(line), plan).size > length
   }
 }

@@ -35,7 +35,6 @@ pub proof fn tidy_plan_leads_there(line: Line, plan: [Mutter], goals: [Word]) {
 
   if not plan.is_empty() {
     tidy_plan_leads_there(after(line, plan[0]), plan[1..], goals)
-    each_word_hears(line, plan[0])
   }
 }
 
@@ -93,7 +92,6 @@ proof fn retelling_tidies_or_hastens(line: Line, plan: [Mutter], goals: Line) {
 
   if plan.is_empty() { return }
   if not would_change(line, plan[0]) {
-    first_then_rest(line, plan)
     retelling_tidies_or_hastens(line, plan[1..], goals)
     return
   }
@@ -114,8 +112,6 @@ proof fn first_then_rest(line: Line, plan: [Mutter]) {
     fate(line[place], plan) == fate(word, plan[1..])
       and delay(line[place], plan) == Int(not is_gentle(line[place])) + delay(word, plan[1..])
   }
-
-  each_word_hears(line, plan[0])
 }
 
 // The plan, with its first mutter parking on the first unused letter, if it parks at all.
