@@ -55,6 +55,12 @@ pub fn Dream.best_of(dreams: [Dream], worries: [Word]) -> Dream? {
   found.last()
 }
 
-fn Dream.is_of(self, worries: [Word]) -> Bool { @figments.map(figment => figment.worry) == worries }
+fn Dream.is_of(self, worries: [Word]) -> Bool {
+  claim result
+    == (@figments.size == worries.size
+      and every place, worry in worries { @figments[place].worry == worry })
+
+  @figments.map(figment => figment.worry) == worries
+}
 
 pub fn Figment.is_plural(self) -> Bool { @noun.ends_with("s") and not @noun.ends_with("ss") }
