@@ -24,29 +24,50 @@ been tried in Chromium.
 These are proved of the code in site/src/rules, for every input.
 
 - **A mutter changes every matching letter in every waiting word at once,** and no other letter.
-- **A worry leaves exactly when it spells a gentle word,** and no later mutter changes it. The night
-  is won exactly when every word is gentle. Building the gentle list from its table is only tested.
-- **Every night can be cleared within the mutters allowed.** This is checked each time a night is
-  made, by playing a solution through. What's proved is that no night can exist without passing
-  that check, and that the check accepts any line of worries with a solution that works.
+- **A worry leaves exactly when it spells a gentle word,** and no later mutter changes it. The rest
+  wait in their order, and nobody joins them. Building the gentle list from its table is only tested.
+- **The night is won exactly when every word is gentle,** and lost exactly when the mutters are all
+  spent and one isn't.
+- **Every night can be cleared, and allows one mutter more than its solution takes.** The solution
+  is checked each time a night is made, by playing it through. What's proved is that no night can
+  exist without passing that check, and that it accepts any line of worries with one that works.
+- **"It can't be done in fewer."** If the search finds a plan, no mutters at all could clear the line
+  sooner, and if it says that there's none within its limit, there isn't. So the par of a daily night,
+  or of your own, is the fewest possible. A hand-picked night's par is only tested, and one of those
+  would stand in for a date on which the dealer found no puzzle.
 - **A game never takes more mutters than are allowed,** and its line is always what those mutters
   made of the worries. A mutter is refused, at no cost, exactly when none are left or it would
   change nothing. Taking one back removes just the last.
-- **There's a dream exactly when the room is empty,** and its words are those that the worries became.
-- **The plan behind a hint clears the room with the mutters that are left.** The search isn't
-  trusted, so this too is checked on every call.
-- **No mutter can part two matching letters of a word,** so a goal that's ruled out stays ruled out.
-  Listing the goals that remain, and saying "too tangled" when there are none, are only tested.
+- **There's a dream exactly when the room is empty.** It pairs each worry with the word that it
+  became, and that word's noun and picture. It's deep exactly when it took no more than the par.
+- **Dreams are kept.** Recording one loses no other, and never makes a deep one light. It adds an
+  entry just if the dream is new, and an entry gives back the dream that was earned. The best dream
+  of a night is deep if any is. The proof stops short of the JSON and the browser's storage, though
+  the compiler checks that only recording a dream and the sound's switch write there.
+- **The plan behind a hint clears the room with the mutters that are left.** This is checked on
+  every call, by playing it through.
+- **If the cat says to go back, there's a way on from there,** and going back less far wouldn't do,
+  unless the search gave up on that line. That it seldom gives up is only tested.
+- **A word's wishes are just the gentle words of its size that don't part its matching letters.** No
+  mutters can turn it into any other gentle word, so one with no wishes really is too tangled.
 
 ## What's only tested
 
-- That the search finds the shortest solution, which is what "It can't be done in fewer" rests on.
-  It's compared with trying every mutter, on lines of two words and up to two mutters, and with a
-  few longer cases. It gives up after a fixed amount of work, so a hard line of your own may be
-  refused though it has a solution, and the cat may send you further back than you need to go.
-- That the hand-picked and daily nights pass their check, and that following the cat gets you to sleep.
+- That the search answers, and doesn't give up or fail its own check. It stops after a fixed amount
+  of work, so a hard line of your own may be refused though it has a solution, and the cat may send
+  you further back than you need to go. It's compared with a plain search that shares only the
+  gentle list, on 100 lines of up to four worries and six mutters. So is the cat, after each first
+  mutter of night 1, and after up to five random blunders on each hand-picked night.
+- That the hand-picked nights pass their check, and that both searches agree with their pars.
+- That following the cat gets you to sleep, and which worries of your own are let in.
+- That a date's link gives everyone the same night. Each night of 2027 is pinned, with a few far
+  dates, and two links are opened in several time zones and languages.
+- That wishes come nearest first.
 - All that the page shows and does: the preview, the counts, the keys, the links, the dream's
-  picture and verse, the saved dreams, and the fit on a phone.
+  picture and verse, saving and loading dreams, and the fit on a phone.
+
+A browser can still lose a dream, if two tabs save within milliseconds of each other or it's killed
+just after a save. A diary that can't be read is set aside, and a new one begins.
 
 The tests run the sound's code, but nobody has listened to it.
 
@@ -55,13 +76,14 @@ The tests run the sound's code, but nobody has listened to it.
 | In site/src | |
 |-|-|
 | rules/ | The rules, the search and the word lists, with no vars or views |
+| rules/plans, chains, tidy, solver_proofs | The proof that the search misses nothing. None of it runs |
 | play.stet, journal.stet, evening.stet | The game in hand, the saved dreams, and the night at each address |
 | room/, quilt/ | The worries, and the controls |
 | dreams/, art/ | The dream, and the pictures that it's made of |
 | drawers/ | The dialogs: nights, dreams, gentle words and help |
 
-Changing the gentle list can shorten a hand-picked night, which a test reports. It also changes the
-daily nights, and hides any saved dream whose mutters no longer play out.
+Changing the gentle list can shorten a hand-picked night, and change where a date's link leads.
+Tests report both. It also hides any saved dream whose mutters no longer play out.
 
 The page uses Stet's look, icons, dialog, toasts and shortcuts. It leaves out extra/undo, since a
 game is already its list of mutters; tabs, since each dialog has one subject; and tooltips, since
