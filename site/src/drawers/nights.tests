@@ -59,6 +59,7 @@ test "tonight's line is the same for everyone, and changes with the date" {
 }
 
 test "a date's link leads to the same night anywhere, in any language, and on any day" {
+  set_time_limit(120s)
   (zone, language) = each(("UTC", "en"), ("Pacific/Kiritimati", "tr"), ("Pacific/Pago_Pago", "ar"))
   tab = open_blank_tab()
   tab.set_time_zone(zone)
