@@ -1,4 +1,4 @@
-import test_tabs { css, open_tab }
+import test_tabs { BrowserTab, css, open_tab }
 import ./player { say, text_of, waiting }
 
 with test_tabs
@@ -76,4 +76,37 @@ test "a long diary from an earlier visit is read, and added to" {
   expect tab.is_visible("22 dreams so far, 21 from a deep sleep.")
   captions = tab.texts(css("figcaption"))
   expect (captions[0], captions[1], captions[21]) == ("Once LATE, TASK", "Once ZILLS", "Once AILLS")
+}
+
+// A browser puts off writing its texts to disk, and telling other tabs of them, but not its files.
+fn texts_of(tab: BrowserTab) -> Map<Text, Text?> {
+  Map.of(tab.stored_keys(:local), key => (key, tab.stored(:local, key)))
+}
+
+fn undo_texts_since(tab: BrowserTab, earlier: Map<Text, Text?>) {
+  for key in tab.stored_keys(:local) {
+    tab.store(:local, key, earlier.get(key) else none, is_heard: false)
+  }
+}
+
+test "a dream outlasts a browser that's killed just after it" {
+  tab = open_tab("/?night=2")
+  on_disk = texts_of(tab)
+  say(tab, "tk ke")
+  undo_texts_since(tab, on_disk)
+  tab.reload()
+  tab.click("Dreams")
+  expect text_of(tab, "figcaption") == "Once LATE, TASK"
+}
+
+test "a tab that hasn't yet heard of another's dream doesn't save over it" {
+  first = open_tab("/?night=2")
+  second = open_tab("/?night=3")
+  heard = texts_of(second)
+  say(first, "tk ke")
+  undo_texts_since(second, heard)
+  say(second, "eu mp os")
+  first.reload()
+  first.click("Dreams")
+  expect text_of(first, "figcaption") == "Once MEMO, DESK | Once LATE, TASK"
 }
