@@ -16,6 +16,9 @@ const config = site.Config { base: "./" }
 // Nothing is saved or erased except by recording a dream, or by the sound's switch.
 claim never uses Storage.set except [journal.record, music_box.SoundSwitch]
 
+// A browser can lose a text that it has just stored, so dreams only ever go in its files.
+claim never uses Storage.set except [Storage.set_file, music_box.SoundSwitch]
+
 view Page() {
   <div class="page dark" on.keydown={keys.press(event)}>
     <header>

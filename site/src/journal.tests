@@ -110,3 +110,39 @@ test "a tab that hasn't yet heard of another's dream doesn't save over it" {
   first.click("Dreams")
   expect text_of(first, "figcaption") == "Once MEMO, DESK | Once LATE, TASK"
 }
+
+// Three ways to clear a night, of which the first two earn the same dream.
+table Win | night: Int | mutters: Str | words: Str    | is_deep: Bool {
+  light   | 2          | "tx xk ke"   | "LAKE | EASE" | false
+  deep    | 2          | "tk ke"      | "LAKE | EASE" | true
+  other   | 3          | "eu mp os"   | "PUPS | DUSK" | true
+}
+
+type Mishap = nothing | killed | unheard
+
+data Turn { is_in_first_tab: Bool, win: Win, mishap: Mishap }
+
+test "every dream is kept at its best, whichever tab earns it and whatever befalls the browser" (
+  turns: [Turn; 3],
+) {
+  set_time_limit(120s)
+  tabs = [open_tab("/"), open_tab("/")]
+  var is_deep = Map<Text, Bool>()
+  for turn in turns {
+    tab = tabs[if turn.is_in_first_tab { 0 } else { 1 }]
+    tab.visit("/?night={turn.win.night}")
+    earlier = texts_of(tab)
+    say(tab, turn.win.mutters)
+    is_deep[turn.win.words] = turn.win.is_deep or is_deep.get(turn.win.words) == true
+    if turn.mishap != :nothing { undo_texts_since(tab, earlier) }
+    if turn.mishap == :killed {
+      for each_tab in tabs { each_tab.reload() }
+    }
+  }
+
+  for tab in tabs {
+    tab.click("Dreams")
+    expect text_of(tab, ".gallery .figment") == is_deep.keys().reversed().join(" | ")
+    expect tab.count(css(".gallery .aurora")) == is_deep.count((_, deep) => deep)
+  }
+}
