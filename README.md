@@ -42,8 +42,7 @@ These are proved of the code in site/src/rules, for every input.
   became, and that word's noun and picture. It's deep exactly when it took no more than the par.
 - **Dreams are kept.** Recording one loses no other, and never makes a deep one light. It adds an
   entry just if the dream is new, and an entry gives back the dream that was earned. The best dream
-  of a night is deep if any is. The proof stops short of the JSON and the browser's storage, though
-  the compiler checks that only recording a dream and the sound's switch write there.
+  of a night is deep if any is. The proof stops short of the JSON and the browser's storage.
 - **The plan behind a hint clears the room with the mutters that are left.** This is checked on
   every call, by playing it through.
 - **If the cat says to go back, there's a way on from there,** and going back less far wouldn't do,
@@ -66,8 +65,10 @@ These are proved of the code in site/src/rules, for every input.
 - All that the page shows and does: the preview, the counts, the keys, the links, the dream's
   picture and verse, saving and loading dreams, and the fit on a phone.
 
-A browser can still lose a dream, if two tabs save within milliseconds of each other or it's killed
-just after a save. A diary that can't be read is set aside, and a new one begins.
+Each win is saved as a record of its own, so it outlasts a killed browser or a save in another tab,
+and a damaged one hides no other. The compiler checks that no dream goes in the browser's text
+storage, which can lose a save. A diary that an earlier version left there is still read, and never
+changed. If it's damaged, none of its dreams show.
 
 The tests run the sound's code, but nobody has listened to it.
 

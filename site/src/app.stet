@@ -13,9 +13,6 @@ import ./room/room { Room }
 // The page works from any folder of any host.
 const config = site.Config { base: "./" }
 
-// Nothing is saved or erased except by recording a dream, or by the sound's switch.
-claim never uses Storage.set except [journal.record, music_box.SoundSwitch]
-
 // A browser can lose a text that it has just stored, so dreams only ever go in its files.
 claim never uses Storage.set except [Storage.set_file, music_box.SoundSwitch]
 
@@ -28,7 +25,7 @@ view Page() {
     <main>
       if play.dream is some(dream) {
         <Asleep dream={dream}/>
-      } else {
+      } else if not journal.is_loading {
         <Room/>
         <Bed><Controls/></Bed>
       }

@@ -1,4 +1,6 @@
 // The dreams that this browser remembers.
+import json { Json }
+import page
 import storage
 import ./rules/diary { Diary, Entry }
 import ./rules/dream { Dream }
@@ -6,13 +8,26 @@ import ./rules/fortnight { Chapter, chapters }
 import ./rules/game { Game }
 import ./rules/line { Line }
 
-live diary = storage.slot("worries-at-the-bedside.diary", Diary {})
+// `number` counts the wins before this one, and so keeps them in order whatever the clock says.
+data Win { number: Int, entry: Entry }
+Win is Json
 
-pub live dreams = @diary.value.dreams()
+// Each win has a record of its own, which is never changed, so no save can undo another.
+live wins = storage.records<Win>("worries-at-the-bedside.wins")
+
+// Earlier versions of the page kept the whole diary here. It's only read.
+live old_diary = storage.slot("worries-at-the-bedside.diary", Diary {})
+
+pub live is_loading = @wins.is_loading
+
+pub live dreams = @old_diary.value.including(entries_in_order()).dreams()
+
+fn entries_in_order() -> List<Entry> {
+  @wins.all.values().sorted_by(win => win.number).map(win => win.entry)
+}
 
 pub fn record(game: Game) {
-  entry = Entry.of(game)
-  @diary.change(it => it.record(entry))
+  @wins.set(page.uuid(), Win { number: @wins.all.size, entry: Entry.of(game) })
 }
 
 pub fn best_dream(worries: Line) -> Dream? { Dream.best_of(@dreams, worries) }

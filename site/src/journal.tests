@@ -1,4 +1,5 @@
-import test_tabs { BrowserTab, css, open_tab }
+import random
+import test_tabs { BrowserTab, css, open_blank_tab, open_tab }
 import ./player { say, text_of, waiting }
 
 with test_tabs
@@ -112,7 +113,7 @@ test "a tab that hasn't yet heard of another's dream doesn't save over it" {
 }
 
 // Three ways to clear a night, of which the first two earn the same dream.
-table Win | night: Int | mutters: Str | words: Str    | is_deep: Bool {
+table Way | night: Int | mutters: Str | words: Str    | is_deep: Bool {
   light   | 2          | "tx xk ke"   | "LAKE | EASE" | false
   deep    | 2          | "tk ke"      | "LAKE | EASE" | true
   other   | 3          | "eu mp os"   | "PUPS | DUSK" | true
@@ -120,22 +121,19 @@ table Win | night: Int | mutters: Str | words: Str    | is_deep: Bool {
 
 type Mishap = nothing | killed | unheard
 
-data Turn { is_in_first_tab: Bool, win: Win, mishap: Mishap }
-
-test "every dream is kept at its best, whichever tab earns it and whatever befalls the browser" (
-  turns: [Turn; 3],
-) {
+test "every dream is kept at its best, whichever tab earns it and whatever befalls the browser" {
   set_time_limit(120s)
+  var rng = random.new(each(0..12))
   tabs = [open_tab("/"), open_tab("/")]
   var is_deep = Map<Text, Bool>()
-  for turn in turns {
-    tab = tabs[if turn.is_in_first_tab { 0 } else { 1 }]
-    tab.visit("/?night={turn.win.night}")
+  for _ in 0..4 {
+    (tab, way, mishap) = (tabs[rng.below(2)], Way.all[rng.below(3)], Mishap.all[rng.below(3)])
+    tab.visit("/?night={way.night}")
     earlier = texts_of(tab)
-    say(tab, turn.win.mutters)
-    is_deep[turn.win.words] = turn.win.is_deep or is_deep.get(turn.win.words) == true
-    if turn.mishap != :nothing { undo_texts_since(tab, earlier) }
-    if turn.mishap == :killed {
+    say(tab, way.mutters)
+    is_deep[way.words] = way.is_deep or is_deep.get(way.words) == true
+    if mishap != :nothing { undo_texts_since(tab, earlier) }
+    if mishap == :killed {
       for each_tab in tabs { each_tab.reload() }
     }
   }
@@ -145,4 +143,48 @@ test "every dream is kept at its best, whichever tab earns it and whatever befal
     expect text_of(tab, ".gallery .figment") == is_deep.keys().reversed().join(" | ")
     expect tab.count(css(".gallery .aurora")) == is_deep.count((_, deep) => deep)
   }
+}
+
+test "a dream from an earlier version is bettered in its place, and that diary is left as it was" {
+  tab = open_blank_tab()
+  light =
+    saved_entry('B').replace(`"mutters":[{"from":66,`, `"mutters":[{"from":66,"to":88},{"from":88,`)
+  saved = `{"entries":[` + light + "," + saved_entry('Z') + `]}`
+  tab.store(:local, "worries-at-the-bedside.diary", saved)
+  tab.visit("/?night=BILLS")
+  tab.click("Dreams")
+  expect tab.is_visible("2 dreams so far, 1 from a deep sleep.")
+  tab.click("Close")
+
+  say(tab, "bh")
+  tab.click("Dreams")
+  expect tab.is_visible("2 dreams so far, 2 from a deep sleep.")
+  expect text_of(tab, "figcaption") == "Once ZILLS | Once BILLS"
+  expect tab.stored(:local, "worries-at-the-bedside.diary") == saved
+}
+
+test "a saved win is read, though the one beside it is damaged" {
+  tab = open_tab("/")
+  tab.store_file("worries-at-the-bedside.wins/a", `{"number":0,"entry":{"worr`.bytes)
+  tab.store_file(
+    "worries-at-the-bedside.wins/b",
+    (`{"number":1,"entry":` + saved_entry('B') + `}`).bytes,
+  )
+  tab.reload()
+  tab.click("Dreams")
+  expect text_of(tab, "figcaption") == "Once BILLS"
+}
+
+test "the player is told if there's no room for a dream, and it's saved with the next" {
+  tab = open_tab("/?night=2")
+  tab.set_storage_full(true)
+  say(tab, "tk ke")
+  expect tab.has_text(css("[role=alert]"), "couldn't be saved")
+  tab.click("Fall asleep")
+  tab.set_storage_full(false)
+  tab.click("Next night")
+  say(tab, "eu mp os")
+  tab.reload()
+  tab.click("Dreams")
+  expect text_of(tab, "figcaption") == "Once MEMO, DESK | Once LATE, TASK"
 }

@@ -25,6 +25,7 @@ pub live dream = if @is_asleep { Dream.earned_by(@game) } else { none }
 live asked_for = router.query("night")
 
 task follow_the_address {
+  run while not journal.is_loading
   restart on @asked_for
 
   @evening = find_evening()

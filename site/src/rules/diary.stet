@@ -98,3 +98,18 @@ pub fn Diary.record(edit self, entry: Entry) {
 
   @entries.push(entry)
 }
+
+pub fn Diary.including(self, entries: [Entry]) -> Diary {
+  // Every dream that was here is still in its place, and every new one is here, each at its best.
+  claim every place, before in @entries {
+    place < result.entries.size and is_as_good(result.entries[place], before)
+  }
+
+  claim every entry in entries {
+    any kept in result.entries { is_as_good(kept, entry) }
+  }
+
+  var diary = copy self
+  for entry in entries { diary.record(entry) }
+  diary
+}
