@@ -106,3 +106,30 @@ test "choosing the night that you're dreaming of starts it again" {
   tab.click(css("dialog a[href='?night=2']"))
   expect waiting(tab) == "LATE TASK"
 }
+
+test "choosing the night that the page opened at keeps its game" {
+  tab = open_tab("/")
+  say(tab, "bh")
+  tab.click("Nights")
+  tab.click(css("dialog a[aria-current]"))
+  expect waiting(tab) == "DEHT DRIP"
+}
+
+test "Back returns to the night that the page opened at, even once it's been cleared" {
+  tab = open_tab("/")
+  say(tab, "dt ie bn pe")
+  tab.click("Fall asleep")
+  tab.click("Next night")
+  tab.back()
+  expect waiting(tab) == "BILLS DEBT DRIP"
+}
+
+test "opening another night in a new tab leaves this one as it was" {
+  tab = open_tab("/?night=2")
+  say(tab, "tx xy yz")
+  tab.click("Nights")
+  tab.key_down("ctrl")
+  tab.click(css("dialog a[href='?night=3']"))
+  tab.key_up("ctrl")
+  expect waiting(tab) == "LAZE ZASK"
+}
