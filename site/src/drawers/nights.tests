@@ -1,3 +1,4 @@
+import random
 import test_tabs { css, open_blank_tab, open_tab, wait }
 import ../player { say, text_of, waiting }
 
@@ -132,4 +133,48 @@ test "opening another night in a new tab leaves this one as it was" {
   tab.click(css("dialog a[href='?night=3']"))
   tab.key_up("ctrl")
   expect waiting(tab) == "LAZE ZASK"
+}
+
+type Step = mutter | choose | choose_the_same | back
+
+test "a game lasts until its night is left, and Back returns to the night that was there" {
+  set_time_limit(120s)
+  tab = open_tab(each("/", "/?night=1", "/?night=01", "/?night=none"))
+  var rng = random.new(each(0..5))
+
+  // Each address that's been visited, with the night that it showed.
+  var visited: List<(Text, Int)> = [(tab.address(), 0)]
+  var night = 0, said = 0
+  for _ in 0..10 {
+    chapter = chapters[night]
+    par = chapter.night().par()
+    match Step.all[rng.below(4)] {
+      :mutter => {
+        // This says half of the solution at a time.
+        upto = min(par, said + par.ceil_div(2))
+        say(tab, chapter.solution.lower_ascii().words().list()[said..upto].join(" "))
+        said = upto
+      }
+      :back => {
+        if visited.size == 1 { continue }
+        tab.back()
+        _ = visited.pop()
+      }
+      choice => {
+        chosen = if choice == :choose { rng.below(3) } else { night }
+        address = tab.address()
+        tab.click("Nights")
+        tab.click(css("dialog a[href='?night={chosen + 1}']"))
+        if tab.address() != address { visited.push((tab.address(), chosen)) }
+
+        // A night that is over begins again if it's chosen.
+        if said == par { said = 0 }
+      }
+    }
+
+    now = visited[visited.size - 1].1
+    if now != night { (night, said) = (now, 0) }
+    expect text_of(tab, "hgroup h2") == chapters[night].title
+    expect tab.count(css(".said")) == said
+  }
 }
