@@ -22,14 +22,21 @@ pub live stage = @game.stage()
 pub live preview = @draft.preview(@game.line)
 pub live dream = if @is_asleep { Dream.earned_by(@game) } else { none }
 
+// The night for an address that names none. It's chosen once a visit, so Back returns to it.
+var opening: Evening? = none
+
 live asked_for = router.query("night")
 
 task follow_the_address {
   run while not journal.is_loading
   restart on @asked_for
 
-  @evening = find_evening()
-  start_over()
+  // A night can have several addresses, and its game goes on under any of them.
+  found = find_evening()
+  if found.name != @evening.name {
+    @evening = found
+    start_over()
+  }
 }
 
 fn find_evening() -> Evening {
@@ -38,6 +45,12 @@ fn find_evening() -> Evening {
     toasts.show("That link doesn't lead to a night that can be cleared, so here's another.")
   }
 
+  chosen = @opening else next_due()
+  @opening = chosen
+  chosen
+}
+
+fn next_due() -> Evening {
   chapter = journal.first_sleepless() else return Evening.of_date(today())
   Evening.of_chapter(chapter)
 }

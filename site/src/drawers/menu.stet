@@ -28,11 +28,11 @@ pub fn open(topic: Topic) { @opened = topic }
 
 fn close() { @opened = none }
 
-fn leave_for_a_night() {
+fn leave_for(name: Str) {
   close()
 
-  // If it's the night that has just ended, the address won't change, so nothing else would do this.
-  if play.stage != :muttering { play.start_over() }
+  // The night that has just ended begins again if it's chosen.
+  if name == play.evening.name and play.stage != :muttering { play.start_over() }
 }
 
 pub view Menu() {
@@ -47,7 +47,7 @@ pub view Menu() {
   if @opened is some(topic) {
     <Drawer title={topic.title} on.close={close()}>
       match topic {
-        :nights => <Nights on.leave={leave_for_a_night()}/>
+        :nights => <Nights on.leave={leave_for(value)}/>
         :dreams => <Gallery/>
         :book => <Book/>
         :help => <Help/>

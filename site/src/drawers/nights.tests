@@ -108,6 +108,19 @@ test "choosing the night that you're dreaming of starts it again" {
   expect waiting(tab) == "LATE TASK"
 }
 
+test "choosing tonight's line once it's over starts it again" {
+  tab = open_tab("/?night=2027-03-01")
+  tonight = waiting(tab)
+  while not tab.is_visible("Fall asleep") {
+    tab.press("?")
+    tab.press("enter")
+  }
+
+  tab.click("Nights")
+  tab.click(css("dialog a[aria-current]"))
+  expect waiting(tab) == tonight
+}
+
 test "choosing the night that the page opened at keeps its game" {
   tab = open_tab("/")
   say(tab, "bh")
@@ -139,7 +152,7 @@ type Step = mutter | choose | choose_the_same | back
 
 test "a game lasts until its night is left, and Back returns to the night that was there" {
   set_time_limit(120s)
-  tab = open_tab(each("/", "/?night=1", "/?night=01", "/?night=none"))
+  tab = open_tab(each("/", "/?night=1", "/?night=01", "/?night=15"))
   var rng = random.new(each(0..5))
 
   // Each address that's been visited, with the night that it showed.

@@ -2,7 +2,7 @@
 import router
 import ../evening { Evening }
 
-pub view OwnWorries(on.leave) {
+pub view OwnWorries(on.leave: Text) {
   var typed = ""
   var problem = ""
 
@@ -13,7 +13,7 @@ pub view OwnWorries(on.leave) {
     }
 
     router.push("?night={evening.name}")
-    on.leave()
+    on.leave(evening.name)
   }
 
   <form on.submit={invite()}>

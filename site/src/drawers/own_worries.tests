@@ -36,3 +36,13 @@ test "a link can't bring in a line that has no solution" {
   tab = open_tab("/?night=TAX-ZZZ")
   expect waiting(tab) == "BILLS DEBT DRIP" and tab.count(css(".toast")) == 1
 }
+
+test "letting in the worries that you're dreaming of starts their night again" {
+  tab = open_tab("/?night=RENT-BOSS")
+  say(tab, "rt bm")
+  tab.click("Fall asleep")
+  tab.click("Nights")
+  tab.type("Your worries", "rent boss")
+  tab.click("Let them in")
+  expect waiting(tab) == "RENT BOSS"
+}
