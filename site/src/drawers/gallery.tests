@@ -1,0 +1,35 @@
+import json
+import test_tabs { BrowserTab, css, open_blank_tab }
+import ../rules/diary { Diary, Entry }
+import ../rules/words { spell_all, spell_mutters }
+
+with test_tabs
+
+// Each of these makes a worry before "ILLS".
+const initials = spell_all("ABCDEFGJKNOPQRTUVWXYZ")[0]
+
+// Three worries, which are different for each number.
+fn worries_of(number: Int) -> List<Text> {
+  [number % 7, 7 + number / 7 % 7, 14 + number / 49 % 7].map(at => "{Char(initials[at])}ILLS")
+}
+
+fn open_with_dreams(count: Size) -> BrowserTab {
+  entries = List.filled_by(count, number => {
+    worries = worries_of(number)
+    mutters = spell_mutters(worries.map(worry => "{Char(worry[0])}H").join(" "))
+    Entry { worries: spell_all(worries.join(" ")), solution: mutters, mutters }
+  })
+
+  tab = open_blank_tab()
+  tab.store(:local, "worries-at-the-bedside.diary", json.encode(Diary { entries }))
+  tab.visit("/")
+  tab
+}
+
+test "the gallery doesn't draw most of a year's dreams at once" {
+  set_time_limit(120s)
+  tab = open_with_dreams(300)
+  tab.click("Dreams")
+  expect tab.is_visible("300 dreams so far, 300 from a deep sleep.")
+  expect 1 <= tab.count(css(".scene")) <= 40
+}
