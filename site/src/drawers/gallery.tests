@@ -1,7 +1,8 @@
 import json
-import test_tabs { BrowserTab, css, open_blank_tab }
+import test_tabs { BrowserTab, css, open_blank_tab, wait }
 import ../rules/diary { Diary, Entry }
 import ../rules/words { spell_all, spell_mutters }
+import ./menu { Topic }
 
 with test_tabs
 
@@ -32,4 +33,36 @@ test "the gallery doesn't draw most of a year's dreams at once" {
   tab.click("Dreams")
   expect tab.is_visible("300 dreams so far, 300 from a deep sleep.")
   expect 1 <= tab.count(css(".scene")) <= 40
+}
+
+test "no screen grows with the diary" {
+  set_time_limit(120s)
+  sizes = [60, 240].map(count => {
+    tab = open_with_dreams(Size(count))
+    Topic.all.map(topic => {
+      tab.click(topic.title)
+      elements = tab.count(css("body *"))
+      tab.click("Close")
+      elements
+    })
+  })
+
+  expect sizes[0] == sizes[1]
+}
+
+test "scrolling passes every dream, from the newest to the oldest" {
+  set_time_limit(120s)
+  (count, width) = each((1, 1280), (45, 1280), (24, 390))
+  tab = open_with_dreams(Size(count))
+  tab.resize(width, 800)
+  tab.click("Dreams")
+  var seen = Set<Text>()
+  for _ in 0..=count / 3 {
+    for caption in tab.texts(css("figcaption")) { seen.add(caption) }
+    tab.scroll_by(css("dialog"), 0.0, 700.0)
+    wait(100ms)
+  }
+
+  expect seen.keys()
+    == List.filled_by(Size(count), number => "Once {worries_of(number).join(", ")}").reversed()
 }
