@@ -1,8 +1,10 @@
-.gallery {
-  --dream-motion: paused;
+.gallery { --dream-motion: paused; margin-bottom: -1rem }
+
+.pair {
   display: grid;
   grid-template-columns: repeat(auto-fill, minmax(min(100%, 18rem), 1fr));
   gap: 1rem;
+  padding-bottom: 1rem;
 }
 
 figure { margin: 0 }

@@ -2,6 +2,7 @@
 import ../art/picture { Picture }
 import ../dreams/scene { Scene }
 import ../journal
+import ../rules/dream { Dream }
 import ../rules/words { show }
 
 pub view Gallery() {
@@ -15,15 +16,22 @@ pub view Gallery() {
 
   deep = journal.dreams.count(dream => dream.is_deep)
 
-  <p>"{journal.dreams.size.with_noun("dream", "dreams")} so far, {deep} from a deep sleep."</p>
+  <p>
+    "{journal.dreams.size.with_noun("dream", "dreams")} so far, {deep.with_commas()} from a deep sleep."
+  </p>
   <div class="gallery">
-    for i, dream in journal.dreams.reversed() key i {
-      <figure>
-        <Scene dream={dream}/>
-        <figcaption>
-          "Once {dream.figments.map(figment => show(figment.worry)).join(", ")}"
-        </figcaption>
-      </figure>
+    // A picture has hundreds of shapes, so only the rows that are near to being seen are drawn.
+    for row, pair in journal.dreams.reversed().chunks(2) key row row_height 240 {
+      <div class="pair">
+        for place, dream in pair key place { <Framed dream={dream}/> }
+      </div>
     }
   </div>
+}
+
+view Framed(dream: Dream) {
+  <figure>
+    <Scene dream={dream}/>
+    <figcaption>"Once {dream.figments.map(figment => show(figment.worry)).join(", ")}"</figcaption>
+  </figure>
 }
