@@ -88,6 +88,9 @@ pub fn Diary.record(edit self, entry: Entry) {
     @entries == old @entries + [entry]
   }
 
+  // Nothing is made up, so a dream is only deep if it was earned so.
+  claim every kept in @entries { kept == entry or (old @entries).has(kept) }
+
   figments = entry.dream()?.figments
   for edit kept in @entries {
     if kept.worries == entry.worries and kept.dream()?.figments == figments {
@@ -108,6 +111,8 @@ pub fn Diary.including(self, entries: [Entry]) -> Diary {
   claim every entry in entries {
     any kept in result.entries { is_as_good(kept, entry) }
   }
+
+  claim every kept in result.entries { @entries.has(kept) or entries.has(kept) }
 
   var diary = copy self
   for entry in entries { diary.record(entry) }
