@@ -9,7 +9,8 @@ the gentle words that it's nearest to. Taking a mutter back is free, and so is a
 
 There are fourteen hand-picked nights, a new one for each date, and any that you make from your own
 worries. Each has a link to share. A night allows one mutter more than it needs, and leaving that
-one unsaid earns a deep sleep. Dreams are kept in your browser, but a reload restarts a night.
+one unsaid earns a deep sleep. Dreams are kept in your browser, but a reload restarts a night. The
+plain address opens at the first night that you haven't cleared, or at tonight's after all fourteen.
 
     stet run --watch    # serves the page, and needs Node 22.15 or later
     stet test           # runs the tests, some of them in Chromium
@@ -18,6 +19,18 @@ one unsaid earns a deep sleep. Dreams are kept in your browser, but a reload res
 
 The page is HTML and SVG, written in Stet. Stet's pages are experimental, and this one has only
 been tried in Chromium.
+
+## Questions for the owner
+
+- **Should the search try harder?** It gives up after about a third of a second on a desktop. Of 150
+  lines of four everyday worries, it refused 22 that can be cleared. On such nights the cat also
+  missed a way on after 13 of 1,020 random openings, and said to go back. With about three times
+  the work, only 3 of those lines would be refused, but the page would freeze that much longer. On
+  hand-picked and daily nights, giving up never sent the player back in 2,880 openings.
+- **Should a reload keep a night's mutters?** Now it loses them, though there are ten at most.
+- **Should a saved dream outlast a change to the gentle list?** Now it's replayed under the new list,
+  which can change it or hide it. Adding DENT would turn some saved tents into dents. To prevent
+  that, its words would have to be saved too, before the list is first changed.
 
 ## The rules, and what's proved
 
@@ -40,13 +53,13 @@ These are proved of the code in site/src/rules, for every input.
   change nothing. Taking one back removes just the last.
 - **There's a dream exactly when the room is empty.** It pairs each worry with the word that it
   became, and that word's noun and picture. It's deep exactly when it took no more than the par.
-- **Dreams are kept.** Recording one loses no other, and never makes a deep one light. It adds an
-  entry just if the dream is new, and an entry gives back the dream that was earned. The best dream
-  of a night is deep if any is. The proof stops short of the JSON and the browser's storage.
+- **Dreams are kept.** Recording one loses no other, never makes a deep one light, and makes nothing
+  up. It adds an entry just if the dream is new, and an entry gives back the dream that was
+  earned. The best dream of a night is deep if any is. Saving and loading them is only tested.
 - **The plan behind a hint clears the room with the mutters that are left.** This is checked on
   every call, by playing it through.
 - **If the cat says to go back, there's a way on from there,** and going back less far wouldn't do,
-  unless the search gave up on that line. That it seldom gives up is only tested.
+  unless the search gave up on that line.
 - **A word's wishes are just the gentle words of its size that don't part its matching letters.** No
   mutters can turn it into any other gentle word, so one with no wishes really is too tangled.
 
@@ -84,7 +97,7 @@ The tests run the sound's code, but nobody has listened to it.
 | drawers/ | The dialogs: nights, dreams, gentle words and help |
 
 Changing the gentle list can shorten a hand-picked night, and change where a date's link leads.
-Tests report both. It also hides any saved dream whose mutters no longer play out.
+Tests report both. It can also change or hide a saved dream, which no test reports.
 
 The page uses Stet's look, icons, dialog, toasts and shortcuts. It leaves out extra/undo, since a
 game is already its list of mutters; tabs, since each dialog has one subject; and tooltips, since
