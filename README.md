@@ -102,3 +102,5 @@ Tests report both. It can also change or hide a saved dream, which no test repor
 The page uses Stet's look, icons, dialog, toasts and shortcuts. It leaves out extra/undo, since a
 game is already its list of mutters; tabs, since each dialog has one subject; and tooltips, since
 the buttons are labeled in words, apart from the sound's switch and the top row on a narrow screen.
+The gallery has pages in place of a loop's `row_height`, which would send each test that opens it to
+Chromium. There, one test's saved dreams can turn up in the next.

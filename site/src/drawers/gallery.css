@@ -1,11 +1,12 @@
-.gallery { --dream-motion: paused; margin-bottom: -1rem }
-
-.pair {
+.gallery {
+  --dream-motion: paused;
   display: grid;
   grid-template-columns: repeat(auto-fill, minmax(min(100%, 18rem), 1fr));
   gap: 1rem;
-  padding-bottom: 1rem;
 }
+
+.pages { display: flex; justify-content: space-between }
+#dream-count { outline: none; scroll-margin-top: 6rem }
 
 figure { margin: 0 }
 

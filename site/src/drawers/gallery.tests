@@ -1,5 +1,5 @@
 import json
-import test_tabs { BrowserTab, css, open_blank_tab, wait }
+import test_tabs { BrowserTab, css, open_blank_tab }
 import ../rules/diary { Diary, Entry }
 import ../rules/words { spell_all, spell_mutters }
 import ./menu { Topic }
@@ -50,19 +50,24 @@ test "no screen grows with the diary" {
   expect sizes[0] == sizes[1]
 }
 
-test "scrolling passes every dream, from the newest to the oldest" {
+test "the pages have every dream once, from the newest to the oldest, and turn back" {
   set_time_limit(120s)
-  (count, width) = each((1, 1280), (45, 1280), (24, 390))
+  count = each(1, 24, 25, 48, 49)
   tab = open_with_dreams(Size(count))
-  tab.resize(width, 800)
   tab.click("Dreams")
-  var seen = Set<Text>()
-  for _ in 0..=count / 3 {
-    for caption in tab.texts(css("figcaption")) { seen.add(caption) }
-    tab.scroll_by(css("dialog"), 0.0, 700.0)
-    wait(100ms)
+  var pages: List<List<Text>> = [tab.texts(css("figcaption"))]
+  while tab.is_visible("Older dreams") and tab.is_enabled("Older dreams") {
+    tab.click("Older dreams")
+    pages.push(tab.texts(css("figcaption")))
   }
 
-  expect seen.keys()
+  expect pages.flat_map(captions => captions)
     == List.filled_by(Size(count), number => "Once {worries_of(number).join(", ")}").reversed()
+  expect pages.size == count.ceil_div(24)
+  for captions in reverse pages[..pages.size - 1] {
+    tab.click("Newer dreams")
+    expect tab.texts(css("figcaption")) == captions
+  }
+
+  expect count <= 24 or tab.is_disabled("Newer dreams")
 }
