@@ -18,10 +18,10 @@ pub fn advise(game: Game) -> Advice {
       and not needs_at_least(line_before(game, steps), game.mutters_left() + steps + 1)
   }
 
-  // Taking back fewer, or none, wouldn't do, unless the search ran out of effort there.
+  // Taking back fewer, or none, wouldn't do. So it never gives up a game that can be won.
   claim if result is :go_back(steps) {
     every fewer in 0..steps {
-      seems_hopeless(line_before(game, fewer), game.mutters_left() + fewer)
+      needs_at_least(line_before(game, fewer), game.mutters_left() + fewer + 1)
     }
   }
 
@@ -45,16 +45,12 @@ spec fn line_before(game: Game, steps: Int) -> Line {
   )
 }
 
-spec fn seems_hopeless(line: Line, left: Int) -> Bool {
-  needs_at_least(line, left + 1) or solve(line, left) is :gave_up
-}
-
 fn way_on(game: Game) -> List<Mutter>? {
   claim if result is some(plan) {
     plan.size <= game.mutters_left() and is_clear(replayed(game.line, plan))
   }
 
-  claim if result is none { seems_hopeless(game.line, game.mutters_left()) }
+  claim if result is none { needs_at_least(game.line, game.mutters_left() + 1) }
   claim if game.mutters.is_empty() { result is not none }
 
   // While the rest of the night's own solution still works, there's no need to search.
