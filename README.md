@@ -58,16 +58,16 @@ These are proved of the code in site/src/rules, for every input.
   earned. The best dream of a night is deep if any is. Saving and loading them is only tested.
 - **The plan behind a hint clears the room with the mutters that are left.** This is checked on
   every call, by playing it through.
-- **If the cat says to go back, there's a way on from there,** and going back less far wouldn't do,
-  unless the search gave up on that line.
+- **If the cat says to go back, there's a way on from there,** and there's none from here, or
+  from any point in between.
 - **A word's wishes are just the gentle words of its size that don't part its matching letters.** No
   mutters can turn it into any other gentle word, so one with no wishes really is too tangled.
 
 ## What's only tested
 
 - That the search answers, and doesn't give up or fail its own check. It stops after a fixed amount
-  of work, so a hard line of your own may be refused though it has a solution, and the cat may send
-  you further back than you need to go. It's compared with a plain search that shares only the
+  of work, so a hard line of your own may be refused though it has a solution.
+  It's compared with a plain search that shares only the
   gentle list, on 100 lines of up to four worries and six mutters. So is the cat, after each first
   mutter of night 1, and after up to five random blunders on each hand-picked night.
 - That the hand-picked nights pass their check, and that both searches agree with their pars.

@@ -11,6 +11,7 @@ import ./rules/fortnight
 import ./rules/game { Game }
 import ./rules/line { waiting }
 import ./rules/words { Letter }
+import ./thinking { think }
 
 pub var evening = Evening.of_chapter(fortnight.chapters[0])
 pub var game = Game(@evening.night)
@@ -55,8 +56,10 @@ fn next_due() -> Evening {
   Evening.of_chapter(chapter)
 }
 
-// Everything that the player does comes through here, so a hint never outlives its moment.
+// Everything that the player does comes through here, so neither a hint nor the search for one
+// outlives its moment.
 fn set_draft(take next: Draft) {
+  ask_the_cat.stop()
   @draft = next
   @hint = none
 
@@ -86,9 +89,16 @@ pub fn mutter() {
   if waiting(@game.line).size < were_waiting { music_box.farewell() } else { music_box.murmur() }
 }
 
-pub fn ask_the_cat() {
+pub action ask_the_cat() {
+  skip if running
+
   if @stage == :cleared { return }
-  answer = advise(@game)
+  asked_about = @game
+  answer = await think(effort => advise(asked_about, effort: effort)) catch _ {
+    toasts.show("The cat couldn't think that through. Check your connection, and ask again.")
+    return
+  }
+
   set_draft(if answer is :go_on([first, ..]) { :ready(first) } else { :blank })
   @hint = answer
 }

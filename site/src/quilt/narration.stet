@@ -5,6 +5,7 @@ import ../rules/line { after_all, leavers, waiting }
 import ../rules/words { Word, show, show_letter }
 
 pub live text = match play.hint {
+  _ if play.ask_the_cat.running => "The cat is thinking…"
   some(:go_on(_)) => "The cat would try this. {forecast()}"
   some(:go_back(steps)) =>
     "The cat sees no way from here. Take back {steps.with_noun("mutter", "mutters")}."

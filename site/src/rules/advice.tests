@@ -60,3 +60,9 @@ test "the cat sends a blunderer back just as far as they need to go" {
   game = blundered(each(0..14), each(1..6))
   expect steps_advised(game) == steps_needed(game)
 }
+
+test "a search that runs out of effort gives no advice" {
+  var game = Game(chapters[0].night())
+  expect game.mutter(Mutter { from: 'B', to: 'H' })
+  expect advise(game, effort: :at_most(100)) fails solver.GaveUp {}
+}

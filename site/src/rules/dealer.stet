@@ -11,6 +11,9 @@ const worries_a_night = 4
 const longest_solution = 5
 const most_deals = 300
 
+// A deal that takes more than this is passed over, so changing it could change a date's night.
+const effort_a_deal = 3_000_000
+
 const pool: List<Word> = spell_all("""
   ACHE ALARM BAGS BANG BANK BILLS BITE BOSS BUG BUMP CASH CHORE COLD COST COUGH CRACK CRASH CREAK
   DAMP DARK DEBT DELAY DENT DESK DIET DOOM DOUBT DRAIN DREAD DRIP DUES DUST EMAIL ESSAY EXAM FAIL
@@ -31,7 +34,8 @@ pub fn deal(seed: Int) -> Night {
 
     // It's only a puzzle if some mutter has to do the work of two.
     limit = min(longest_solution, changes_one_by_one(worries) - 1)
-    :found(plan) = solve(worries, limit) else continue
+    answer = solve(worries, limit, effort: :at_most(effort_a_deal)) catch _ { continue }
+    :found(plan) = answer else continue
     if Night.checked(worries, plan) is some(night) { return night }
   }
 

@@ -31,7 +31,11 @@ pub fn night_of(text: Str) -> Night {
 
   if worries.is_empty() { fail Refusal.no_worries }
 
-  :found(plan) = solve(worries, longest_solution) else fail Refusal.too_tangled
+  answer = solve(worries, longest_solution, effort: :at_most(3_000_000)) catch _ {
+    fail Refusal.too_tangled
+  }
+
+  :found(plan) = answer else fail Refusal.too_tangled
   Night.checked(worries, plan) else panic("the solver's plan was refused")
 }
 

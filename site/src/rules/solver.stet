@@ -14,18 +14,24 @@ import ./words { Letter, Mutter, Word, alphabet }
 
 part solver_proofs
 
-pub type Answer = found(List<Mutter>) | impossible | gave_up
+pub type Answer = found(List<Mutter>) | impossible
 
 // Effort is counted in goals considered, and not in time, so every device gives the same answer.
-const usual_effort = 3_000_000
+pub type Effort = at_most(Int) | until_it_knows
 const effort_of_a_mutter = 40
 
-pub fn solve(line: Line, limit: Int, effort: Int = usual_effort) -> Answer {
-  claim if result is :found(plan) { plan.size <= limit and is_clear(replayed(line, plan)) }
+// Running out of effort is a failure and not an answer, so that it can't pass for "impossible".
+pub data GaveUp {}
 
-  // Unless it gives up, it misses nothing: no plan is shorter, and "impossible" is the truth.
-  claim if result is :found(plan) { needs_at_least(line, plan.size) }
-  claim if result is :impossible { needs_at_least(line, limit + 1) }
+pub fn solve(line: Line, limit: Int, effort: Effort = :until_it_knows) -> Answer {
+  claim if effort is :until_it_knows { succeeds }
+  claim if succeeds and result is :found(plan) {
+    plan.size <= limit and is_clear(replayed(line, plan))
+  }
+
+  // It misses nothing: no plan is shorter, and "impossible" is the truth.
+  claim if succeeds and result is :found(plan) { needs_at_least(line, plan.size) }
+  claim if succeeds and result is :impossible { needs_at_least(line, limit + 1) }
 
   words = waiting(line)
   var search = Search { words, wishes: words.map(word => wishes.of(word)), effort }
@@ -34,24 +40,32 @@ pub fn solve(line: Line, limit: Int, effort: Int = usual_effort) -> Answer {
 
   for length in 0..=limit {
     invariant search.goals.is_empty() and search.links.pairs.is_empty()
-    invariant needs_at_least(line, length)
+    invariant needs_at_least(line, length) and search.effort.is_left_of(effort)
 
     if search.choose_goals(length) is some(plan) {
       if plan.size > limit or not is_clear(after_all(line, plan)) { panic("the plan is wrong") }
       return :found(plan)
     }
 
-    if search.effort <= 0 { return :gave_up }
+    if not search.effort.remains() { fail GaveUp {} }
     proof tidy_plans_are_enough(line, length)
   }
 
   :impossible
 }
 
+fn Effort.remains(self) -> Bool {
+  if self is :at_most(amount) { amount > 0 } else { true }
+}
+
+fn Effort.spend(edit self, cost: Size) {
+  if self is :at_most(amount) { self = :at_most(amount - cost) }
+}
+
 type Search {
   words: Line,
   wishes: List<List<Wish>>,
-  effort: Int,
+  effort: Effort,
   goals: List<Word> = [],
   links: Links = Links(),
   // The lines from which the present goals were out of reach, with so many mutters left.
@@ -61,12 +75,12 @@ type Search {
 fn Search.choose_goals(edit self, length: Int) -> List<Mutter>? {
   proved require has_every_wish(@words, @wishes) and @goals.size <= @words.size
   proved require are_forced(@links.pairs, @words, @goals)
-  claim @words == old @words and @wishes == old @wishes and @effort <= old @effort
+  claim @words == old @words and @wishes == old @wishes and @effort.is_left_of(old @effort)
   claim if result is some(plan) { plan.size <= max(0, length) }
   claim if result is none { @goals == old @goals and @links.pairs == old @links.pairs }
 
   // If it finds nothing, and hasn't run out of effort, there was nothing to find.
-  claim if result is none and @effort > 0 { leads_nowhere(@words, @goals, length) }
+  claim if result is none and @effort.remains() { leads_nowhere(@words, @goals, length) }
 
   place = @goals.size
   if place == @words.size {
@@ -76,16 +90,16 @@ fn Search.choose_goals(edit self, length: Int) -> List<Mutter>? {
   }
 
   links_before = @links.count()
-  @effort -= @wishes[place].size
+  @effort.spend(@wishes[place].size)
   for choice in 0..@wishes[place].size {
     invariant @goals == old @goals and @links.pairs == old @links.pairs
-    invariant if @effort > 0 {
+    invariant if @effort.remains() {
       every tried in 0..choice {
         leads_nowhere(@words, @goals + [@wishes[place][tried].word], length)
       }
     }
 
-    if @effort <= 0 { return none }
+    if not @effort.remains() { return none }
     @links.join(@words[place], @wishes[place][choice].word)
 
     // A goal that's passed over here needs more mutters than there are.
@@ -103,16 +117,16 @@ fn Search.choose_goals(edit self, length: Int) -> List<Mutter>? {
     @links.rewind(links_before)
   }
 
-  proof if @effort > 0 { all_wishes_are_tried(@words, @wishes, @goals, length) }
+  proof if @effort.remains() { all_wishes_are_tried(@words, @wishes, @goals, length) }
   none
 }
 
 fn Search.reach_goals(edit self, line: Line, left: Int) -> List<Mutter>? {
-  proved require @effort <= 0 or are_dead_ends(@dead_ends, @goals)
+  proved require not @effort.remains() or are_dead_ends(@dead_ends, @goals)
   claim identical(self, Search { ..old self, effort: @effort, dead_ends: @dead_ends })
-  claim @effort <= old @effort
+  claim @effort.is_left_of(old @effort)
   claim if result is some(plan) { plan.size <= max(0, left) }
-  claim if result is none and @effort > 0 {
+  claim if result is none and @effort.remains() {
     is_out_of_reach(line, @goals, left) and are_dead_ends(@dead_ends, @goals)
   }
 
@@ -123,8 +137,9 @@ fn Search.reach_goals(edit self, line: Line, left: Int) -> List<Mutter>? {
 
   mutters = worth_trying(line, @goals)
   for tried, mutter in mutters {
-    invariant @effort <= old @effort and (@effort <= 0 or are_dead_ends(@dead_ends, @goals))
-    invariant if @effort > 0 {
+    invariant @effort.is_left_of(old @effort)
+      and (not @effort.remains() or are_dead_ends(@dead_ends, @goals))
+    invariant if @effort.remains() {
       every plan: List<Mutter> {
         if is_tidy(line, plan, @goals) and 0 < plan.size <= left {
           not mutters[..tried].has(plan[0])
@@ -134,8 +149,8 @@ fn Search.reach_goals(edit self, line: Line, left: Int) -> List<Mutter>? {
 
     // With no mutter to spare, none can be spent on joining two groups that needn't meet.
     if links.count() == left and not links.are_joined(mutter.from, mutter.to) { continue }
-    @effort -= effort_of_a_mutter
-    if @effort <= 0 { return none }
+    @effort.spend(effort_of_a_mutter)
+    if not @effort.remains() { return none }
     if @reach_goals(after(line, mutter), left - 1) is some(rest) { return [mutter] + rest }
   }
 

@@ -8,7 +8,6 @@ fn fewest(line: Line, limit: Int) -> Int? {
   match solve(line, limit) {
     :found(plan) => plan.size
     :impossible => none
-    :gave_up => panic("the solver gave up")
   }
 }
 
@@ -16,7 +15,7 @@ expect solve(spell_all("HILLS"), 0) == :found([])
 expect fewest(spell_all("BILLS DEBT DRIP"), 9) == 4
 expect fewest(spell_all("BILLS DEBT DRIP"), 3) is none
 expect fewest(spell_all("BILLS EEEE"), 9) is none
-expect solve(spell_all("BILLS DEBT DRIP"), 9, effort: 100) == :gave_up
+expect solve(spell_all("BILLS DEBT DRIP"), 9, effort: :at_most(100)) fails GaveUp {}
 
 test "it uses a letter again once a word has left with it" {
   expect solve(spell_all("LATE TASK"), 2) == :found(spell_mutters("TK KE"))
@@ -62,7 +61,7 @@ test "the shortest way may lead to a word that's far down its list of wishes" {
 }
 
 test "two letters trade places by way of a third, which is in neither word" {
-  var search = Search { words: [], wishes: [], effort: usual_effort, goals: spell_all("TEA") }
+  var search = Search { words: [], wishes: [], effort: :until_it_knows, goals: spell_all("TEA") }
   expect search.reach_goals(spell_all("ETA"), 2) is none
   expect search.reach_goals(spell_all("ETA"), 3) == some(spell_mutters("EB TE BT"))
 }

@@ -1,6 +1,14 @@
 // The words and lemmas for proving that the solver misses nothing.
 part of solver
 
+// Effort that has run out doesn't come back, and effort that has no limit doesn't get one.
+spec fn Effort.is_left_of(self, earlier: Effort) -> Bool {
+  match earlier {
+    :at_most(before) => self is :at_most(now) and now <= before
+    :until_it_knows => self is :until_it_knows
+  }
+}
+
 spec fn has_every_wish(words: [Word], choices: [List<Wish>]) -> Bool {
   choices.size == words.size and every place, word in words {
     every goal: Word {
