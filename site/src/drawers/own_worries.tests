@@ -1,4 +1,4 @@
-import test_tabs { css, open_tab }
+import test_tabs { BrowserTab, css, open_tab, wait }
 import ../player { say, text_of, waiting }
 
 with test_tabs
@@ -45,4 +45,33 @@ test "letting in the worries that you're dreaming of starts their night again" {
   tab.type("Your worries", "rent boss")
   tab.click("Let them in")
   expect waiting(tab) == "RENT BOSS"
+}
+
+fn let_in(tab: BrowserTab, worries: Str) {
+  tab.click("Nights")
+  tab.type("Your worries", worries)
+  tab.click("Let them in")
+}
+
+fn expect_deep_sleep(tab: BrowserTab, mutters: Str, words: Str) {
+  say(tab, mutters)
+  tab.click("Fall asleep")
+  expect tab.is_visible("A deep sleep") and text_of(tab, ".figment") == words
+}
+
+test "worries that take a long search are let in" {
+  set_time_limit(120s)
+  tab = open_tab("/")
+  let_in(tab, "crack cough lost")
+  wait(1s)
+  expect waiting(tab) == "CRACK COUGH LOST" and text_of(tab, ".count") == "9 mutters left"
+  expect_deep_sleep(tab, "ch hs ky lb ro un sa ap", "POPPY | SONGS | BOAT")
+}
+
+test "a link that takes a long search opens its night" {
+  set_time_limit(120s)
+  tab = open_tab("/?night=PAIN-PRICE-VISA-FLU")
+  wait(1s)
+  expect tab.count(css(".toast")) == 0 and text_of(tab, ".count") == "8 mutters left"
+  expect_deep_sleep(tab, "ae fe ia nl re um ve", "PEAL | PEACE | EASE | ELM")
 }
