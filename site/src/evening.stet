@@ -49,7 +49,7 @@ pub fn Evening.of_date(date: Date) -> Evening {
 }
 
 pub fn Evening.of_own_worries(text: Str) -> Evening {
-  night = own.night_of(text)
+  night = own.night_of(own.worries_in(text)) else fail own.Refusal.too_tangled
   Evening {
     name: night.worries.map(worry => show(worry)).join("-"),
     label: "A night of your own",

@@ -1,6 +1,6 @@
 // Makes a night out of the player's own worries, if they can be cleared.
 import ./gentle { is_gentle }
-import ./line { needs_at_least }
+import ./line { Line, needs_at_least }
 import ./night { Night }
 import ./solver { solve }
 import ./wishes
@@ -18,10 +18,7 @@ pub type Refusal =
   | too_tangled
 
 // The words may have spaces, commas or hyphens between them.
-pub fn night_of(text: Str) -> Night {
-  // It can't be done in fewer.
-  claim if succeeds { needs_at_least(result.worries, result.par()) }
-
+pub fn worries_in(text: Str) -> Line {
   var worries: List<Word> = []
   spaced = text.replace(",", " ").replace("-", " ")
   for typed in spaced.words() {
@@ -30,12 +27,20 @@ pub fn night_of(text: Str) -> Night {
   }
 
   if worries.is_empty() { fail Refusal.no_worries }
+  worries
+}
 
-  answer = solve(worries, longest_solution, effort: :at_most(3_000_000)) catch _ {
-    fail Refusal.too_tangled
+pub fn night_of(worries: Line) -> Night? {
+  // Worries are let in exactly when nine mutters or fewer can clear them.
+  claim (result is none) == needs_at_least(worries, 10)
+
+  // The night is of those very worries, and it can't be done in fewer.
+  claim if result is some(night) {
+    night.worries == worries and needs_at_least(worries, night.par())
   }
 
-  :found(plan) = answer else fail Refusal.too_tangled
+  answer = solve(worries, longest_solution, effort: :at_most(3_000_000)) catch _ { return none }
+  :found(plan) = answer else return none
   Night.checked(worries, plan) else panic("the solver's plan was refused")
 }
 

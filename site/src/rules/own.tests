@@ -1,26 +1,28 @@
 import ./helpers { shown }
 
-expect shown(night_of(" tax,Boss - rent ").worries) == "TAX BOSS RENT"
-expect night_of("bills debt drip").allowed() == 5
-expect night_of("spam dust lost").allowed() == 5
-expect night_of("bills bills").par() == 1
-expect shown(night_of("late lost gate bags").worries) == "LATE LOST GATE BAGS"
+fn let_in(text: Str) -> Night? { night_of(worries_in(text)) }
 
-expect night_of(" , ") fails Refusal.no_worries
-expect night_of("tax tax tax tax tax") fails Refusal.too_many
-expect night_of("tax mortgage") fails Refusal.misspelled("mortgage")
-expect night_of("stress") fails Refusal.misspelled("stress")
-expect night_of("ex") fails Refusal.misspelled("ex")
-expect night_of("café") fails Refusal.misspelled("café")
-expect night_of("tax cats") fails Refusal.already_gentle(_)
-expect night_of("zzz") fails Refusal.never_gentle(_)
+expect shown(let_in(" tax,Boss - rent ")?.worries else []) == "TAX BOSS RENT"
+expect let_in("bills debt drip")?.allowed() == 5
+expect let_in("spam dust lost")?.allowed() == 5
+expect let_in("bills bills")?.par() == 1
+expect shown(let_in("late lost gate bags")?.worries else []) == "LATE LOST GATE BAGS"
+
+expect worries_in(" , ") fails Refusal.no_worries
+expect worries_in("tax tax tax tax tax") fails Refusal.too_many
+expect worries_in("tax mortgage") fails Refusal.misspelled("mortgage")
+expect worries_in("stress") fails Refusal.misspelled("stress")
+expect worries_in("ex") fails Refusal.misspelled("ex")
+expect worries_in("café") fails Refusal.misspelled("café")
+expect worries_in("tax cats") fails Refusal.already_gentle(_)
+expect worries_in("zzz") fails Refusal.never_gentle(_)
 
 test "a line that's too hard to check is refused" {
   set_time_limit(120s)
-  expect night_of("qwxzv vzxwq xqvwz zvqxw") fails Refusal.too_tangled
+  expect let_in("qwxzv vzxwq xqvwz zvqxw") is none
 }
 
 test "a night may take nine mutters" {
   set_time_limit(120s)
-  expect night_of("qjx zvk wfh ucq").par() == 9
+  expect let_in("qjx zvk wfh ucq")?.par() == 9
 }
