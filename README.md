@@ -20,13 +20,28 @@ plain address opens at the first night that you haven't cleared, or at tonight's
 The page is HTML and SVG, written in Stet. Stet's pages are experimental, and this one has only
 been tried in Chromium.
 
+## Thinking
+
+The cat, the form and a link to one's own worries all search until they know. An easy question is
+answered at once. Any other goes to a worker, and the page says that it's thinking: the cat in the
+narration, the form under its field, and a link in an empty room. Most everyday lines take under a
+second on a desktop, and a few take 20. **Some nonsense lines take minutes.**
+
+Keys and buttons answer meanwhile, and asking again changes nothing. A question that's dropped
+stops, and its answer never shows.
+
+| Question | What drops it |
+|-|-|
+| The cat's | Choosing or erasing a letter, muttering, taking back, starting over, or going to another night |
+| The form's | Editing the field, or closing its dialog |
+| A link's | Going to another night |
+
+If the worker's script can't be fetched, as when the device is offline, the page says that it
+couldn't check, and not that there's no way. A date's night is dealt without a worker, which can
+hold the page up for most of a second.
+
 ## Questions for the owner
 
-- **Should the search try harder?** It gives up after about a third of a second on a desktop. Of 150
-  lines of four everyday worries, it refused 22 that can be cleared. On such nights the cat also
-  missed a way on after 13 of 1,020 random openings, and said to go back. With about three times
-  the work, only 3 of those lines would be refused, but the page would freeze that much longer. On
-  hand-picked and daily nights, giving up never sent the player back in 2,880 openings.
 - **Should a reload keep a night's mutters?** Now it loses them, though there are ten at most.
 - **Should a saved dream outlast a change to the gentle list?** Now it's replayed under the new list,
   which can change it or hide it. Adding DENT would turn some saved tents into dents. To prevent
@@ -48,6 +63,8 @@ These are proved of the code in site/src/rules, for every input.
   sooner, and if it says that there's none within its limit, there isn't. So the par of a daily night,
   or of your own, is the fewest possible. A hand-picked night's par is only tested, and one of those
   would stand in for a date on which the dealer found no puzzle.
+- **Your own worries are let in exactly when nine mutters or fewer can clear them.** The checks that
+  come first, on their number and spelling, are only tested.
 - **A game never takes more mutters than are allowed,** and its line is always what those mutters
   made of the worries. A mutter is refused, at no cost, exactly when none are left or it would
   change nothing. Taking one back removes just the last.
@@ -65,13 +82,15 @@ These are proved of the code in site/src/rules, for every input.
 
 ## What's only tested
 
-- That the search answers, and doesn't give up or fail its own check. It stops after a fixed amount
-  of work, so a hard line of your own may be refused though it has a solution.
-  It's compared with a plain search that shares only the
-  gentle list, on 100 lines of up to four worries and six mutters. So is the cat, after each first
-  mutter of night 1, and after up to five random blunders on each hand-picked night.
+- That the search comes to an end, and doesn't fail its own check. It's compared with a plain search
+  that shares only the gentle list, on 100 lines of up to four worries and six mutters. So is the
+  cat, after each first mutter of night 1, and after up to five random blunders on each hand-picked
+  night.
+- That the page passes on what the search said, says when it's thinking, and never shows the answer
+  to a question that was dropped. Three things were only tried by hand, in Chromium: that the page
+  stays responsive, that dropped work stops, and what it says when it can't start a worker.
 - That the hand-picked nights pass their check, and that both searches agree with their pars.
-- That following the cat gets you to sleep, and which worries of your own are let in.
+- That following the cat gets you to sleep.
 - That a date's link gives everyone the same night. Each night of 2027 is pinned, with a few far
   dates, and two links are opened in several time zones and languages.
 - That wishes come nearest first.
@@ -92,6 +111,7 @@ The tests run the sound's code, but nobody has listened to it.
 | rules/ | The rules, the search and the word lists, with no vars or views |
 | rules/plans, chains, tidy, solver_proofs | The proof that the search misses nothing. None of it runs |
 | play.stet, journal.stet, evening.stet | The game in hand, the saved dreams, and the night at each address |
+| thinking.stet | Hands a hard search to a worker |
 | room/, quilt/ | The worries, and the controls |
 | dreams/, art/ | The dream, and the pictures that it's made of |
 | drawers/ | The dialogs: nights, dreams, gentle words and help |

@@ -8,7 +8,7 @@ import ./music_box
 import ./play
 import ./quilt/quilt { Controls }
 import ./room/bed { Bed }
-import ./room/room { Room }
+import ./room/room { EmptyRoom, Room }
 
 // The page works from any folder of any host.
 const config = site.Config { base: "./" }
@@ -23,7 +23,10 @@ view Page() {
       <Menu/>
     </header>
     <main>
-      if play.dream is some(dream) {
+      if play.is_checking_link {
+        <EmptyRoom/>
+        <Bed></Bed>
+      } else if play.dream is some(dream) {
         <Asleep dream={dream}/>
       } else if not journal.is_loading {
         <Room/>

@@ -4,8 +4,9 @@ import time { Date }
 import ./rules/dealer
 import ./rules/fortnight { Chapter, chapters }
 import ./rules/night { Night }
-import ./rules/own
+import ./rules/own { Refusal }
 import ./rules/words { show }
+import ./thinking { think }
 
 // `name` is what follows "?night=" in its address, and `next` is the number of the night after.
 pub data Evening {
@@ -20,7 +21,7 @@ pub data Evening {
 pub fn Evening.named(name: Str) -> Evening? {
   if Date.parse(name) is some(date) { return Evening.of_date(date) }
   number = name.to_int() else {
-    own_night = Evening.of_own_worries(name) catch _ { return none }
+    own_night = await Evening.of_own_worries(name) catch Refusal(_) { return none }
     return own_night
   }
 
@@ -49,7 +50,8 @@ pub fn Evening.of_date(date: Date) -> Evening {
 }
 
 pub fn Evening.of_own_worries(text: Str) -> Evening {
-  night = own.night_of(own.worries_in(text)) else fail own.Refusal.too_tangled
+  worries = own.worries_in(text)
+  night = await think(effort => own.night_of(worries, effort: effort)) else fail Refusal.too_tangled
   Evening {
     name: night.worries.map(worry => show(worry)).join("-"),
     label: "A night of your own",

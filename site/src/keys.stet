@@ -14,6 +14,7 @@ pub const commands: List<Command<Shortcut>> = [
 var listener = shortcuts.Listener()
 
 pub fn press(event: KeyEvent) {
+  if play.is_checking_link { return }
   match @listener.press(event, commands) {
     some(:erase) => play.erase()
     some(:take_back) => play.take_back()

@@ -28,24 +28,48 @@ var opening: Evening? = none
 
 live asked_for = router.query("night")
 
+// Until a link has been checked, the game is neither shown nor played.
+pub live is_checking_link = follow_the_address.running
+
 task follow_the_address {
   run while not journal.is_loading
   restart on @asked_for
 
-  // A night can have several addresses, and its game goes on under any of them.
-  found = find_evening()
-  if found.name != @evening.name {
-    @evening = found
-    start_over()
-  }
+  if @asked_for == @evening.name { return }
+  ask_the_cat.stop()
+  turn_to(await find_evening())
 }
+
+// A night can have several addresses, and its game goes on under any of them.
+fn turn_to(take next: Evening) {
+  if next.name == @evening.name { return }
+  @evening = next
+  start_over()
+}
+
+// The night is in hand before its address is, so that it isn't searched for twice.
+pub fn go_to(next: Evening) {
+  turn_to(next)
+  router.push("?night={next.name}")
+}
+
+pub fn is_at(name: Str) -> Bool { name == @evening.name and not @is_checking_link }
 
 fn find_evening() -> Evening {
   if @asked_for is some(name) {
-    if Evening.named(name) is some(found) { return found }
+    linked = await Evening.named(name) catch _ {
+      toasts.show("That link couldn't be checked, so here's another night. Reload to try again.")
+      return opening_night()
+    }
+
+    if linked is some(found) { return found }
     toasts.show("That link doesn't lead to a night that can be cleared, so here's another.")
   }
 
+  opening_night()
+}
+
+fn opening_night() -> Evening {
   chosen = @opening else next_due()
   @opening = chosen
   chosen

@@ -85,3 +85,19 @@ test "neither asking again nor opening a dialog puts off the cat's answer" {
   tab.click("Close")
   expect text_of(tab, ".narration").starts_with("The cat would try this.")
 }
+
+test "leaving for a link that's still being checked drops the cat's question" {
+  set_time_limit(120s)
+  tab = open_tab("/?night=CRACK-COUGH-LOST")
+  tab.click("Nights")
+  tab.type("Your worries", "rent flu email news")
+  tab.press("enter")
+  wait(1s)
+  say(tab, "rm")
+  tab.press("?")
+  expect_thinking(tab)
+  tab.back()
+  tab.forward()
+  wait(1h)
+  expect text_of(tab, ".narration") == "Still here: MENT, FLU, EMAIL, and NEWS."
+}

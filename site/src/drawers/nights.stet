@@ -13,7 +13,7 @@ pub view Nights(on.leave: Text) {
   <a
     class="night"
     href="?night={@date}"
-    aria-current={if play.evening.name == "{@date}" { "page" }}
+    aria-current={if play.is_at("{@date}") { "page" }}
     on.click={on.leave("{@date}")}
   >
     <span class="mark"><Picture motif={:moon} width="22"/></span>
@@ -35,7 +35,7 @@ view ChapterLink(chapter: Chapter, on.leave: Text) {
   <a
     class="night"
     href="?night={chapter.number}"
-    aria-current={if play.evening.name == "{chapter.number}" { "page" }}
+    aria-current={if play.is_at("{chapter.number}") { "page" }}
     on.click={on.leave("{chapter.number}")}
   >
     <span class="mark" class.light={@best?.is_deep == false} class.deep={@best?.is_deep == true}>

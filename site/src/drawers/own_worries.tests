@@ -75,3 +75,103 @@ test "a link that takes a long search opens its night" {
   expect tab.count(css(".toast")) == 0 and text_of(tab, ".count") == "8 mutters left"
   expect_deep_sleep(tab, "ae fe ia nl re um ve", "PEAL | PEACE | EASE | ELM")
 }
+
+test "worries that can't be cleared are refused, and the game stays as it was" {
+  set_time_limit(120s)
+  tab = open_tab("/?night=2")
+  say(tab, "tk")
+  let_in(tab, "cough kids fever work")
+  wait(1s)
+  expect text_of(tab, "form p") == "Those can't be cleared in nine mutters. Try leaving one out."
+  tab.click("Close")
+  expect waiting(tab) == "KASK" and text_of(tab, ".count") == "2 mutters left"
+}
+
+// In a test, any thought takes 10 ms.
+test "worries that take all nine mutters are let in after one search, however often you ask" {
+  set_time_limit(5m)
+  tab = open_tab("/")
+  let_in(tab, "noise lost fuel ache")
+  wait(6ms)
+  tab.click("Let them in")
+  expect text_of(tab, "form p") == "Thinking about those…"
+  wait(6ms)
+  expect text_of(tab, ".count") == "10 mutters left"
+  expect tab.address() == "/?night=NOISE-LOST-FUEL-ACHE"
+  expect_deep_sleep(tab, "io lh ng es ui cu ac hb sa", "GOOSE | BOAT | FISH | CUBS")
+}
+
+test "closing the dialog drops the form's question" {
+  set_time_limit(5m)
+  tab = open_tab("/?night=2")
+  say(tab, "tk")
+  let_in(tab, "noise lost fuel ache")
+  tab.click("Close")
+  wait(1h)
+  expect text_of(tab, "hgroup .eyebrow") == "Night 2 of 14" and tab.address() == "/?night=2"
+  expect text_of(tab, ".count") == "2 mutters left"
+}
+
+type Departure = type_more | escape | reopen | other_night
+
+fn depart(tab: BrowserTab, departure: Departure) {
+  match departure {
+    :type_more => tab.press_in("Your worries", "s")
+    :escape => tab.press("escape")
+    :reopen => {
+      tab.click("Close")
+      tab.click("Nights")
+    }
+    :other_night => tab.click(css("a[href='?night=3']"))
+  }
+}
+
+test "however the player walks away from the form, it's as if they had never asked" {
+  set_time_limit(120s)
+  (worries, departure) = (each("crack cough lost", "cough kids fever work"), each(Departure.all))
+  (asker, other) = (open_tab("/"), open_tab("/"))
+  let_in(asker, worries)
+  expect text_of(asker, "form p") == "Thinking about those…"
+  other.click("Nights")
+  other.type("Your worries", worries)
+  for tab in [asker, other] { depart(tab, departure) }
+  wait(1h)
+  expect asker.screen() == other.screen()
+}
+
+test "the room shows no night while a link is checked, and none can be played unseen" {
+  set_time_limit(120s)
+  tab = open_tab("/?night=COUGH-KIDS-FEVER-WORK")
+  say(tab, "bh")
+  expect text_of(tab, "main h2") == "Thinking…" and tab.count(css(".word, .count, .toast")) == 0
+  tab.click("Nights")
+  expect tab.count(css("[aria-current]")) == 0
+  tab.click("Close")
+
+  wait(1s)
+  expect tab.has_text(css(".toast"), "That link doesn't lead to a night that can be cleared")
+  expect waiting(tab) == "BILLS DEBT DRIP" and text_of(tab, ".count") == "5 mutters left"
+}
+
+test "going to another night drops a link's question" {
+  set_time_limit(120s)
+  tab = open_tab("/?night={each("CRACK-COUGH-LOST", "COUGH-KIDS-FEVER-WORK")}")
+  (number, worries) = each((1, "BILLS DEBT DRIP"), (2, "LATE TASK"))
+  tab.click("Nights")
+  tab.click(css("a[href='?night={number}']"))
+  expect waiting(tab) == worries
+  wait(1s)
+  expect waiting(tab) == worries and tab.count(css(".toast")) == 0
+}
+
+test "Back to a hard link hides the dream in hand until the link's night opens" {
+  set_time_limit(120s)
+  tab = open_tab("/?night=CRACK-COUGH-LOST")
+  tab.click("Nights")
+  tab.click(css("a[href='?night=2']"))
+  expect_deep_sleep(tab, "tk ke", "LAKE | EASE")
+  tab.back()
+  expect text_of(tab, "main h2") == "Thinking…"
+  wait(1s)
+  expect waiting(tab) == "CRACK COUGH LOST"
+}

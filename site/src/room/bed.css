@@ -23,3 +23,6 @@ svg {
     repeating-conic-gradient(from 45deg, #ffffff0c 0 25%, transparent 0 50%) center top / 7rem 7rem,
     #34497f;
 }
+
+/* With no controls on it, the quilt is still about as long, so the bed stays where it is. */
+.quilt:empty::before { content: ""; height: 16.6rem }

@@ -8,8 +8,7 @@ pub view Room() {
   live first_look = play.game.night.worries[0].sum(letter => Int(letter))
 
   <section class="room">
-    <div class="lamp"><BedsideLamp/></div>
-    <div class="window"><NightWindow/></div>
+    <Furniture/>
     <hgroup>
       <p class="eyebrow">{play.evening.label}</p>
       <h2>{play.evening.title}</h2>
@@ -26,4 +25,20 @@ pub view Room() {
       }
     </ol>
   </section>
+}
+
+// The room while a link's worries are being checked.
+pub view EmptyRoom() {
+  <section class="room">
+    <Furniture/>
+    <hgroup role="status">
+      <h2>"Thinking…"</h2>
+      <p class="caption">"Someone's at the door, and has to be checked before being let in."</p>
+    </hgroup>
+  </section>
+}
+
+view Furniture() {
+  <div class="lamp"><BedsideLamp/></div>
+  <div class="window"><NightWindow/></div>
 }

@@ -2,7 +2,7 @@
 import ./gentle { is_gentle }
 import ./line { Line, needs_at_least }
 import ./night { Night }
-import ./solver { solve }
+import ./solver { Effort, solve }
 import ./wishes
 import ./words { Word, show }
 
@@ -30,17 +30,18 @@ pub fn worries_in(text: Str) -> Line {
   worries
 }
 
-pub fn night_of(worries: Line) -> Night? {
+pub fn night_of(worries: Line, effort: Effort = :until_it_knows) -> Night? {
+  claim if effort is :until_it_knows { succeeds }
+
   // Worries are let in exactly when nine mutters or fewer can clear them.
-  claim (result is none) == needs_at_least(worries, 10)
+  claim if succeeds { (result is none) == needs_at_least(worries, 10) }
 
   // The night is of those very worries, and it can't be done in fewer.
-  claim if result is some(night) {
+  claim if succeeds and result is some(night) {
     night.worries == worries and needs_at_least(worries, night.par())
   }
 
-  answer = solve(worries, longest_solution, effort: :at_most(3_000_000)) catch _ { return none }
-  :found(plan) = answer else return none
+  :found(plan) = solve(worries, longest_solution, effort: effort) else return none
   Night.checked(worries, plan) else panic("the solver's plan was refused")
 }
 
@@ -59,6 +60,6 @@ pub fn Refusal.message(self) -> Text {
     :misspelled(typed) => "“{typed}” won't fit. A worry has three to five letters, from A to Z."
     :already_gentle(word) => "{show(word)} is gentle already."
     :never_gentle(word) => "No gentle word repeats its letters as {show(word)} does. Try another."
-    :too_tangled => "No short way to clear those turned up. Try leaving one out."
+    :too_tangled => "Those can't be cleared in nine mutters. Try leaving one out."
   }
 }

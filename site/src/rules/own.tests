@@ -17,9 +17,15 @@ expect worries_in("café") fails Refusal.misspelled("café")
 expect worries_in("tax cats") fails Refusal.already_gentle(_)
 expect worries_in("zzz") fails Refusal.never_gentle(_)
 
-test "a line that's too hard to check is refused" {
+test "a line that can't be cleared in nine mutters is refused" {
   set_time_limit(120s)
-  expect let_in("qwxzv vzxwq xqvwz zvqxw") is none
+  expect let_in("cough kids fever work") is none
+}
+
+test "a line that's too hard to check at once is neither let in nor refused" {
+  set_time_limit(120s)
+  worries = worries_in("qwxzv vzxwq xqvwz zvqxw")
+  expect night_of(worries, effort: :at_most(3_000_000)) fails solver.GaveUp {}
 }
 
 test "a night may take nine mutters" {
