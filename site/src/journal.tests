@@ -188,3 +188,18 @@ test "the player is told if there's no room for a dream, and it's saved with the
   tab.click("Dreams")
   expect text_of(tab, "figcaption") == "Once MEMO, DESK | Once LATE, TASK"
 }
+
+test "a dream outlasts the cat's advice to go back" {
+  tab = open_tab("/?night=2")
+  say(tab, "tk ke")
+  tab.visit("/?night=1")
+  say(tab, "lb")
+  tab.click("Ask the cat")
+  expect text_of(tab, ".narration") == "The cat sees no way from here. Take back 1 mutter."
+  for _ in 0..2 {
+    tab.click("Dreams")
+    expect tab.is_visible("1 dream so far, 1 from a deep sleep.")
+    expect text_of(tab, ".gallery .figment") == "LAKE | EASE"
+    tab.reload()
+  }
+}
