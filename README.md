@@ -102,6 +102,10 @@ and a damaged one hides no other. The compiler checks that no dream goes in the 
 storage, which can lose a save. A diary that an earlier version left there is still read, and never
 changed. If it's damaged, none of its dreams show.
 
+The compiler also checks, by the limits in package.stet, that only journal.stet writes records, and
+that other code can only read the journal or record a win in it. That journal.stet itself removes
+and changes none is only tested, by doing all that a player can with three dreams saved.
+
 The tests run the sound's code, but nobody has listened to it.
 
 ## The code

@@ -30,8 +30,9 @@ pub fn record(game: Game) {
   @wins.set(page.uuid(), Win { number: @wins.all.size, entry: Entry.of(game) })
 }
 
-pub fn best_dream(worries: Line) -> Dream? { Dream.best_of(@dreams, worries) }
+// Any file may call these two, so they say that they can't write.
+pub fn best_dream(worries: Line) -> Dream? uses nothing { Dream.best_of(@dreams, worries) }
 
-pub fn first_sleepless() -> Chapter? {
+pub fn first_sleepless() -> Chapter? uses nothing {
   chapters.first_where(chapter => best_dream(chapter.night().worries) is none)
 }
