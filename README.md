@@ -40,12 +40,14 @@ If the worker's script can't be fetched, as when the device is offline, the page
 couldn't check, and not that there's no way. A date's night is dealt without a worker, which can
 hold the page up for most of a second.
 
-## Questions for the owner
+## What must always hold
 
-- **Should a reload keep a night's mutters?** Now it loses them, though there are ten at most.
-- **Should a saved dream outlast a change to the gentle list?** Now it's replayed under the new list,
-  which can change it or hide it. Adding DENT would turn some saved tents into dents. To prevent
-  that, its words would have to be saved too, before the list is first changed.
+- **When the page says that there's no way, there is none.**
+- **An answer never shows for a game or a line other than the one that it was asked about.**
+- **A dream, once earned, must never change or vanish, in this version or any later one.** Nothing
+  that the player does loses or changes one, except to make it deep. A dream is saved as its mutters
+  and replayed when it's read, so before the gentle list is ever changed, the dreams that are already
+  saved need a way to keep their words.
 
 ## The rules, and what's proved
 
@@ -121,7 +123,8 @@ The tests run the sound's code, but nobody has listened to it.
 | drawers/ | The dialogs: nights, dreams, gentle words and help |
 
 Changing the gentle list can shorten a hand-picked night, and change where a date's link leads.
-Tests report both. It can also change or hide a saved dream, which no test reports.
+Tests report both. It could also change or hide a saved dream, which must never happen and which no
+test reports. Adding DENT would turn some saved tents into dents.
 
 The page uses Stet's look, icons, dialog, toasts and shortcuts. It leaves out extra/undo, since a
 game is already its list of mutters; tabs, since each dialog has one subject; and tooltips, since
