@@ -25,7 +25,8 @@ been tried in Chromium.
 The cat, the form and a link to one's own worries all search until they know. An easy question is
 answered at once. Any other goes to a worker, and the page says that it's thinking: the cat in the
 narration, the form under its field, and a link in an empty room. Most everyday lines take under a
-second on a desktop, and a few take 20. **Some nonsense lines take minutes.**
+second on a desktop, and a few take 20 seconds. **Some nonsense lines take minutes.** The slowest
+that was tried, QWXZV VZXWQ XQVWZ ZVQXW, took eight.
 
 Keys and buttons answer meanwhile, and asking again changes nothing. A question that's dropped
 stops, and its answer never shows.
