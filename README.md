@@ -20,20 +20,42 @@ plain address opens at the first night that you haven't cleared, or at tonight's
 The page is HTML and SVG, written in Stet. Stet's pages are experimental, and this one has only
 been tried in Chromium.
 
+## Pins
+
+A pin lets you try a plan before you mutter. Press a worry's bubble, and then a word in its list.
+The bubble then shows that word and the swaps that it still needs, as in "TREE D→T I→E P→E". A worry
+has one pin at most: another word replaces it, and pressing the pinned word unpins it. Pins are free,
+and forbid no mutter. They outlast Take back and Start over, and go with a change of night, a reload
+or "Dream it differently".
+
+- **A pin is broken** while its worry has left as another word, or has matching letters that the pin
+  would part. It's then crossed out, and counts for nothing. Taking back can mend it. While its worry
+  has a list, the pin is at the top of that, to be unpinned.
+- **Shared swaps come first.** A swap is new unless another worry's pin still needs it. Bubbles and
+  lists begin with the words that need the fewest new swaps. They follow the preview, and so does
+  crossing out.
+- **The quilt counts** the fewest further mutters that turn every pinned worry into its pin, whatever
+  happens to the others, or says that too few are left. It follows the mutters said, and not the
+  preview.
+- **The cat** offers the first mutter of a shortest way that empties the room and ends on every pin.
+  If there's none, but the room can still be emptied, it names the pins from the left, as far as the
+  first that leaves no way. If the room can't be emptied at all, it says to go back.
+
 ## Thinking
 
-The cat, the form and a link to one's own worries all search until they know. An easy question is
-answered at once. Any other goes to a worker, and the page says that it's thinking: the cat in the
-narration, the form under its field, and a link in an empty room. Most everyday lines take under a
-second on a desktop, and a few take 20 seconds. **Some nonsense lines take minutes.** The slowest
-that was tried, QWXZV VZXWQ XQVWZ ZVQXW, took eight.
+The cat, the count of the pins, the form and a link to one's own worries all search until they know.
+An easy question is answered at once. Any other goes to a worker, and the page says that it's
+thinking: the cat in the narration, the count with "Counting…", the form under its field, and a link
+in an empty room. Most everyday lines take under a second on a desktop, and a few take 20 seconds.
+**Some nonsense lines take minutes.** The slowest that was tried, QWXZV VZXWQ XQVWZ ZVQXW, took eight.
 
 Keys and buttons answer meanwhile, and asking again changes nothing. A question that's dropped
 stops, and its answer never shows.
 
 | Question | What drops it |
 |-|-|
-| The cat's | Choosing or erasing a letter, muttering, taking back, starting over, or going to another night |
+| The cat's | Choosing or erasing a letter, muttering, taking back, starting over, pinning or unpinning, or going to another night |
+| The count's | Any change to the pins that count, or to the mutters said |
 | The form's | Editing the field, or closing its dialog |
 | A link's | Going to another night |
 
@@ -45,6 +67,11 @@ hold the page up for most of a second.
 
 - **When the page says that there's no way, there is none.**
 - **An answer never shows for a game or a line other than the one that it was asked about.**
+- **What the page says of the pins is true now:** the count is the fewest, and when it says that
+  there's no way, there is none.
+- **Once the cat offers a mutter, following it empties the room and ends on every pin that wasn't
+  broken.**
+- **Pins never change what a mutter does, or the dream that it earns.**
 - **A dream, once earned, must never change or vanish, in this version or any later one.** Nothing
   that the player does loses or changes one, except to make it deep. A dream is saved as its mutters
   and replayed when it's read, so before the gentle list is ever changed, the dreams that are already
