@@ -7,10 +7,13 @@
 import ./gentle { is_gentle }
 import ./words { Letter, Word, alphabet }
 
-pub fn can_clear(line: [Word], left: Int) -> Bool { has_goals(line, [], Needs {}, left) }
+// A word that has a pin in its place has to end as that.
+pub fn can_clear(line: [Word], left: Int, pins: Map<Int, Word> = Map()) -> Bool {
+  has_goals(line, pins, [], Needs {}, left)
+}
 
-pub fn fewest(line: [Word], limit: Int) -> Int? {
-  List.filled_by(limit + 1, count => count).first_where(count => can_clear(line, count))
+pub fn fewest(line: [Word], limit: Int, pins: Map<Int, Word> = Map()) -> Int? {
+  List.filled_by(limit + 1, count => count).first_where(count => can_clear(line, count, pins: pins))
 }
 
 // Each has a bit for each letter.
@@ -41,14 +44,15 @@ fn must_part(word: [Letter], goal: [Letter]) -> Bool {
   false
 }
 
-fn has_goals(line: [Word], goals: List<Word>, needs: Needs, left: Int) -> Bool {
+fn has_goals(line: [Word], pins: Map<Int, Word>, goals: List<Word>, needs: Needs, left: Int) -> Bool {
   word = line.get(goals.size) else return can_reach(line, goals, left)
   gentle.all.any(entry => {
     if entry.word.size != word.size { return false }
+    if pins.get(goals.size) is some(pin) and pin != entry.word { return false }
     more = needs.adding(word, entry.word)
     more.fit(left)
       and not must_part(word, entry.word)
-      and has_goals(line, goals + [entry.word], more, left)
+      and has_goals(line, pins, goals + [entry.word], more, left)
   })
 }
 

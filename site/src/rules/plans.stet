@@ -25,6 +25,11 @@ pub spec fn leads_to(line: [Word], plan: [Mutter], goals: [Word]) -> Bool {
   goals.size == line.size and every place, word in line { fate(word, plan) == goals[place] }
 }
 
+// The plan clears the line, and its first few words end as these goals.
+pub spec fn clears_to(line: [Word], plan: [Mutter], goals: [Word]) -> Bool {
+  clears(line, plan) and goals.size <= line.size and leads_to(line[..goals.size], plan, goals)
+}
+
 pub proof fn each_word_hears(line: Line, mutter: Mutter) {
   claim every place, word in line { after(line, mutter)[place] == heard(word, mutter) }
 }

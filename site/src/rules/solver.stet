@@ -7,8 +7,12 @@ import ./chains { joins, joins_a_word_to_its_fate, joins_all, joins_its_own, joi
 import ./gentle { is_gentle }
 import ./line { Line, after, after_all, has_letter, is_clear, needs_at_least, replayed, waiting }
 import ./links { Links }
-import ./plans { clears, each_word_meets_its_fate, fate, fate_is_never_ruled_out, leads_to }
-import ./tidy { first_unused, is_tidy, is_unused, is_worth_trying, tidied, tidy_plan_leads_there }
+import ./plans {
+  clears, clears_to, each_word_meets_its_fate, fate, fate_is_never_ruled_out, leads_to,
+}
+import ./tidy {
+  Parking, first_unused, is_tidy, is_unused, is_worth_trying, tidied, tidy_plan_leads_there,
+}
 import ./wishes { Wish, can_become }
 import ./words { Letter, Mutter, Word, alphabet }
 
@@ -33,25 +37,71 @@ pub fn solve(line: Line, limit: Int, effort: Effort = :until_it_knows) -> Answer
   claim if succeeds and result is :found(plan) { needs_at_least(line, plan.size) }
   claim if succeeds and result is :impossible { needs_at_least(line, limit + 1) }
 
-  words = waiting(line)
-  var search = Search { words, wishes: words.map(word => wishes.of(word)), effort }
-  proof a_word_needs_a_wish(line, search.wishes)
-  if search.wishes.any(choices => choices.is_empty()) { return :impossible }
-
-  for length in 0..=limit {
-    invariant search.goals.is_empty() and search.links.pairs.is_empty()
-    invariant needs_at_least(line, length) and search.effort.is_left_of(effort)
-
-    if search.choose_goals(length) is some(plan) {
-      if plan.size > limit or not is_clear(after_all(line, plan)) { panic("the plan is wrong") }
-      return :found(plan)
-    }
-
-    if not search.effort.remains() { fail GaveUp {} }
-    proof tidy_plans_are_enough(line, length)
+  plan = shortest(waiting(line), [], :first_unused, limit, effort) else {
+    proof tidy_plans_are_enough(line, limit)
+    return :impossible
   }
 
-  :impossible
+  if not is_clear(after_all(line, plan)) { panic("the plan is wrong") }
+  proof tidy_plans_are_enough(line, plan.size - 1)
+  :found(plan)
+}
+
+// The same, for when the first few words each have to become a given gentle word.
+pub fn solve_for(words: Line, goals: Line, limit: Int, effort: Effort = :until_it_knows) -> Answer {
+  require goals.size <= words.size
+  claim if effort is :until_it_knows { succeeds }
+  claim if succeeds and result is :found(plan) {
+    plan.size <= limit and clears_to(words, plan, goals)
+  }
+
+  claim if succeeds {
+    every other: List<Mutter> {
+      if clears_to(words, other, goals) {
+        if result is :found(plan) { other.size >= plan.size } else { other.size > limit }
+      }
+    }
+  }
+
+  plan = shortest(words, goals, :anywhere, limit, effort) else return :impossible
+  end = after_all(words, plan)
+  if not is_clear(end) or end[..goals.size] != goals { panic("the plan is wrong") }
+  :found(plan)
+}
+
+fn shortest(
+  words: Line,
+  goals: Line,
+  parking: Parking,
+  limit: Int,
+  effort: Effort,
+) -> List<Mutter>? {
+  proved require goals.size <= words.size
+  claim if effort is :until_it_knows { succeeds }
+  claim if succeeds and result is some(plan) {
+    plan.size <= limit and leads_nowhere(words, goals, parking, plan.size - 1)
+  }
+
+  claim if succeeds and result is none { leads_nowhere(words, goals, parking, limit) }
+
+  var search = Search { words, wishes: words.map(word => wishes.of(word)), parking, effort, goals }
+  proof a_word_needs_a_wish(words, search.wishes)
+  if search.wishes.any(choices => choices.is_empty()) { return none }
+
+  for place, goal in goals {
+    if not can_become(words[place], goal) { return none }
+    search.links.join(words[place], goal)
+  }
+
+  for length in 0..=limit {
+    invariant search.goals == goals and are_forced(search.links.pairs, words, goals)
+    invariant leads_nowhere(words, goals, parking, length - 1) and search.effort.is_left_of(effort)
+
+    if search.choose_goals(length) is some(plan) { return plan }
+    if not search.effort.remains() { fail GaveUp {} }
+  }
+
+  none
 }
 
 fn Effort.remains(self) -> Bool {
@@ -65,6 +115,7 @@ fn Effort.spend(edit self, cost: Size) {
 type Search {
   words: Line,
   wishes: List<List<Wish>>,
+  parking: Parking = :first_unused,
   effort: Effort,
   goals: List<Word> = [],
   links: Links = Links(),
@@ -75,17 +126,18 @@ type Search {
 fn Search.choose_goals(edit self, length: Int) -> List<Mutter>? {
   proved require has_every_wish(@words, @wishes) and @goals.size <= @words.size
   proved require are_forced(@links.pairs, @words, @goals)
-  claim @words == old @words and @wishes == old @wishes and @effort.is_left_of(old @effort)
+  claim @words == old @words and @wishes == old @wishes and @parking == old @parking
+  claim @effort.is_left_of(old @effort)
   claim if result is some(plan) { plan.size <= max(0, length) }
   claim if result is none { @goals == old @goals and @links.pairs == old @links.pairs }
 
   // If it finds nothing, and hasn't run out of effort, there was nothing to find.
-  claim if result is none and @effort.remains() { leads_nowhere(@words, @goals, length) }
+  claim if result is none and @effort.remains() { leads_nowhere(@words, @goals, @parking, length) }
 
   place = @goals.size
   if place == @words.size {
     @dead_ends = Set()
-    proof all_goals_are_chosen(@words, @goals, length)
+    proof all_goals_are_chosen(@words, @goals, @parking, length)
     return @reach_goals(copy @words, length)
   }
 
@@ -95,7 +147,7 @@ fn Search.choose_goals(edit self, length: Int) -> List<Mutter>? {
     invariant @goals == old @goals and @links.pairs == old @links.pairs
     invariant if @effort.remains() {
       every tried in 0..choice {
-        leads_nowhere(@words, @goals + [@wishes[place][tried].word], length)
+        leads_nowhere(@words, @goals + [@wishes[place][tried].word], @parking, length)
       }
     }
 
@@ -105,7 +157,7 @@ fn Search.choose_goals(edit self, length: Int) -> List<Mutter>? {
     // A goal that's passed over here needs more mutters than there are.
     proof any_plan_joins(@words[place])
     prove if @links.count() > length {
-      leads_nowhere(@words, @goals + [@wishes[place][choice].word], length)
+      leads_nowhere(@words, @goals + [@wishes[place][choice].word], @parking, length)
     }
 
     if @links.count() <= length {
@@ -117,31 +169,34 @@ fn Search.choose_goals(edit self, length: Int) -> List<Mutter>? {
     @links.rewind(links_before)
   }
 
-  proof if @effort.remains() { all_wishes_are_tried(@words, @wishes, @goals, length) }
+  proof if @effort.remains() {
+    all_wishes_are_tried(@words, @wishes, @goals, @parking, length)
+  }
+
   none
 }
 
 fn Search.reach_goals(edit self, line: Line, left: Int) -> List<Mutter>? {
-  proved require not @effort.remains() or are_dead_ends(@dead_ends, @goals)
+  proved require not @effort.remains() or are_dead_ends(@dead_ends, @goals, @parking)
   claim identical(self, Search { ..old self, effort: @effort, dead_ends: @dead_ends })
   claim @effort.is_left_of(old @effort)
   claim if result is some(plan) { plan.size <= max(0, left) }
   claim if result is none and @effort.remains() {
-    is_out_of_reach(line, @goals, left) and are_dead_ends(@dead_ends, @goals)
+    is_out_of_reach(line, @goals, @parking, left) and are_dead_ends(@dead_ends, @goals, @parking)
   }
 
-  proof tidy_plans_lead_there(line, @goals)
+  proof tidy_plans_lead_there(line, @goals, @parking)
   links = try links_to(line, @goals)
   if links.count() == 0 { return some([]) }
   if links.count() > left or @dead_ends.has((copy line, left)) { return none }
 
-  mutters = worth_trying(line, @goals)
+  mutters = worth_trying(line, @goals, @parking)
   for tried, mutter in mutters {
     invariant @effort.is_left_of(old @effort)
-      and (not @effort.remains() or are_dead_ends(@dead_ends, @goals))
+      and (not @effort.remains() or are_dead_ends(@dead_ends, @goals, @parking))
     invariant if @effort.remains() {
       every plan: List<Mutter> {
-        if is_tidy(line, plan, @goals) and 0 < plan.size <= left {
+        if is_tidy(line, plan, @goals, @parking) and 0 < plan.size <= left {
           not mutters[..tried].has(plan[0])
         }
       }
@@ -178,13 +233,15 @@ fn links_to(line: [Word], goals: [Word]) -> Links? {
   links
 }
 
-// The letters that are in no word and no goal are all alike, so one of them stands for the rest.
-fn worth_trying(line: [Word], goals: [Word]) -> List<Mutter> {
+fn worth_trying(line: [Word], goals: [Word], parking: Parking) -> List<Mutter> {
   claim every mutter: Mutter {
-    if is_worth_trying(line, goals, mutter) { result.has(mutter) }
+    if is_worth_trying(line, goals, mutter, parking) { result.has(mutter) }
   }
 
   prove every letter: Letter { alphabet.has(letter) }
+  sources = alphabet.filter(from => has_letter(line, from))
+  if parking == :anywhere { return mutters_between(sources, alphabet) }
+
   var targets = alphabet.filter(letter => {
     line.any(word => word.has(letter)) or goals.any(goal => goal.has(letter))
   })
@@ -193,12 +250,12 @@ fn worth_trying(line: [Word], goals: [Word]) -> List<Mutter> {
   prove alphabet.first_where(letter => not targets.has(letter)) == first_unused(line, goals)
   if alphabet.first_where(letter => not targets.has(letter)) is some(spare) { targets.push(spare) }
   prove every mutter: Mutter {
-    if is_worth_trying(line, goals, mutter) {
+    if is_worth_trying(line, goals, mutter, parking) {
       has_letter(line, mutter.from) and targets.has(mutter.to) and mutter.from != mutter.to
     }
   }
 
-  mutters_between(alphabet.filter(from => has_letter(line, from)), targets)
+  mutters_between(sources, targets)
 }
 
 fn mutters_between(sources: [Letter], targets: [Letter]) -> List<Mutter> {

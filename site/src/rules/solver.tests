@@ -65,3 +65,48 @@ test "two letters trade places by way of a third, which is in neither word" {
   expect search.reach_goals(spell_all("ETA"), 2) is none
   expect search.reach_goals(spell_all("ETA"), 3) == some(spell_mutters("EB TE BT"))
 }
+
+fn fewest_for(words: Str, goals: Str, limit: Int) -> Int? {
+  if solve_for(spell_all(words), spell_all(goals), limit) is :found(plan) {
+    plan.size
+  } else {
+    none
+  }
+}
+
+expect fewest_for("LATE TASK", "LAKE EASE", 9) == 2
+expect fewest_for("LATE TASK", "CAKE EASE", 9) == 3
+expect fewest_for("LATE TASK", "CAKE EASE", 2) is none
+expect fewest_for("BILLS", "BLOOM", 5) == 3
+expect fewest_for("BILLS DEBT DRIP", "BLOOM", 5) is none
+expect fewest_for("BILLS", "TENTS", 9) is none
+expect fewest_for("LATE LATE", "LAKE CAKE", 4) is none
+
+expect solve_for(
+  spell_all("BILLS DEBT"),
+  spell_all("BLOOM"),
+  9,
+  effort: :at_most(9),
+) fails GaveUp {}
+
+test "a goal is reached even if parking on the first unused letter spells another gentle word" {
+  // R and Y have to trade places, and by way of B they would spell BARN or BAY.
+  expect fewest_for("YAR RAYN", "RAY YARN", 9) == 3
+  expect fewest_for("CUT TOABS BUT", "CUB BOATS TUB", 3) == 3
+}
+
+test "it agrees with the plain search when the first few words have goals" {
+  set_time_limit(5m)
+  worries = chapters.flat_map(chapter => spell_all(chapter.worries))
+  var rng = random.new(each(0..100))
+  line = rng.sample(worries, Size(rng.between(1, 3)))
+  var goals: Line = [], pins = Map<Int, Word>()
+  for place in 0..rng.between(1, line.size) {
+    nearest = wishes.of(line[place])
+    goals.push(nearest[rng.below(min(12, nearest.size))].word)
+    pins[place] = goals[place]
+  }
+
+  found = if solve_for(line, goals, 6) is :found(plan) { some(plan.size) } else { none }
+  expect found == plain_search.fewest(line, 6, pins: pins)
+}

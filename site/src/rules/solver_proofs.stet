@@ -31,24 +31,24 @@ spec fn are_forced(pairs: [Mutter], words: [Word], goals: [Word]) -> Bool {
 }
 
 // With these first goals, no tidy plan is short enough, whatever the other words become.
-spec fn leads_nowhere(words: Line, goals: [Word], length: Int) -> Bool {
+spec fn leads_nowhere(words: Line, goals: [Word], parking: Parking, length: Int) -> Bool {
   every plan: List<Mutter> {
     if meets(plan, words, goals)
         and clears(words, plan)
-        and is_tidy(words, plan, replayed(words, plan)) {
+        and is_tidy(words, plan, replayed(words, plan), parking) {
       plan.size > length
     }
   }
 }
 
-spec fn is_out_of_reach(line: Line, goals: [Word], left: Int) -> Bool {
+spec fn is_out_of_reach(line: Line, goals: [Word], parking: Parking, left: Int) -> Bool {
   every plan: List<Mutter> {
-    if is_tidy(line, plan, goals) { plan.size > left }
+    if is_tidy(line, plan, goals, parking) { plan.size > left }
   }
 }
 
-spec fn are_dead_ends(ends: Set<(Line, Int)>, goals: [Word]) -> Bool {
-  every end in ends { is_out_of_reach(end.0, goals, end.1) }
+spec fn are_dead_ends(ends: Set<(Line, Int)>, goals: [Word], parking: Parking) -> Bool {
+  every end in ends { is_out_of_reach(end.0, goals, parking, end.1) }
 }
 
 proof fn any_plan_joins(word: Word) {
@@ -60,18 +60,20 @@ proof fn any_plan_joins(word: Word) {
   }
 }
 
-proof fn tidy_plans_lead_there(line: Line, goals: [Word]) {
+proof fn tidy_plans_lead_there(line: Line, goals: [Word], parking: Parking) {
   claim every plan: List<Mutter> {
-    if is_tidy(line, plan, goals) { leads_to(line, plan, goals) and joins_all(plan, plan) }
+    if is_tidy(line, plan, goals, parking) { leads_to(line, plan, goals) and joins_all(plan, plan) }
   } by {
-    tidy_plan_leads_there(line, plan, goals)
+    tidy_plan_leads_there(line, plan, goals, parking)
     joins_its_own(plan)
   }
 }
 
-proof fn all_goals_are_chosen(words: Line, goals: Line, length: Int) {
+proof fn all_goals_are_chosen(words: Line, goals: Line, parking: Parking, length: Int) {
   require goals.size == words.size
-  claim if is_out_of_reach(words, goals, length) { leads_nowhere(words, goals, length) }
+  claim if is_out_of_reach(words, goals, parking, length) {
+    leads_nowhere(words, goals, parking, length)
+  }
 
   prove every plan: List<Mutter> {
     if meets(plan, words, goals) { replayed(words, plan) == goals }
@@ -80,10 +82,19 @@ proof fn all_goals_are_chosen(words: Line, goals: Line, length: Int) {
   }
 }
 
-proof fn all_wishes_are_tried(words: Line, choices: [List<Wish>], goals: Line, length: Int) {
+proof fn all_wishes_are_tried(
+  words: Line,
+  choices: [List<Wish>],
+  goals: Line,
+  parking: Parking,
+  length: Int,
+) {
   require has_every_wish(words, choices), goals.size < words.size
-  require every wish in choices[goals.size] { leads_nowhere(words, goals + [wish.word], length) }
-  claim leads_nowhere(words, goals, length)
+  require every wish in choices[goals.size] {
+    leads_nowhere(words, goals + [wish.word], parking, length)
+  }
+
+  claim leads_nowhere(words, goals, parking, length)
 
   word = words[goals.size]
   prove every plan: List<Mutter> {
@@ -95,22 +106,21 @@ proof fn all_wishes_are_tried(words: Line, choices: [List<Wish>], goals: Line, l
   }
 }
 
-proof fn a_word_needs_a_wish(line: Line, choices: [List<Wish>]) {
-  require has_every_wish(waiting(line), choices)
+proof fn a_word_needs_a_wish(words: Line, choices: [List<Wish>]) {
+  require has_every_wish(words, choices)
   claim every plan: List<Mutter> {
-    if is_clear(replayed(line, plan)) {
+    if clears(words, plan) {
       every place in 0..choices.size { not choices[place].is_empty() }
     }
   } by {
-    each_word_meets_its_fate(line, plan)
-    prove every place, word in waiting(line) { not choices[place].is_empty() } by {
+    prove every place, word in words { not choices[place].is_empty() } by {
       fate_is_never_ruled_out(word, plan)
     }
   }
 }
 
 proof fn tidy_plans_are_enough(line: Line, length: Int) {
-  require leads_nowhere(waiting(line), [], length)
+  require leads_nowhere(waiting(line), [], :first_unused, length)
   claim needs_at_least(line, length + 1)
 
   prove every plan: List<Mutter> {

@@ -11,6 +11,10 @@ import ./line { Line, after, is_clear, replayed, would_change }
 import ./plans { clears, each_word_hears, each_word_meets_its_fate, fate, heard, leads_to }
 import ./words { Letter, Mutter, Word, alphabet }
 
+// Which unused letters the solver parks on. If any gentle word will do, one stands for the rest. If
+// a word has a given goal it doesn't, since leaving sooner, as some other word, is then a loss.
+pub type Parking = first_unused | anywhere
+
 pub spec fn is_unused(line: [Word], goals: [Word], letter: Letter) -> Bool {
   (every word in line { not word.has(letter) }) and every goal in goals { not goal.has(letter) }
 }
@@ -19,22 +23,25 @@ pub spec fn first_unused(line: [Word], goals: [Word]) -> Letter? {
   alphabet.first_where(letter => is_unused(line, goals, letter))
 }
 
-pub spec fn is_worth_trying(line: Line, goals: [Word], mutter: Mutter) -> Bool {
+pub spec fn is_worth_trying(line: Line, goals: [Word], mutter: Mutter, parking: Parking) -> Bool {
   would_change(line, mutter)
-    and if is_unused(line, goals, mutter.to) { first_unused(line, goals) == mutter.to }
+    and if parking == :first_unused and is_unused(line, goals, mutter.to) {
+      first_unused(line, goals) == mutter.to
+    }
 }
 
-pub spec fn is_tidy(line: Line, plan: [Mutter], goals: [Word]) -> Bool {
+pub spec fn is_tidy(line: Line, plan: [Mutter], goals: [Word], parking: Parking) -> Bool {
   if plan.is_empty() { return line == goals }
-  is_worth_trying(line, goals, plan[0]) and is_tidy(after(line, plan[0]), plan[1..], goals)
+  is_worth_trying(line, goals, plan[0], parking)
+    and is_tidy(after(line, plan[0]), plan[1..], goals, parking)
 }
 
-pub proof fn tidy_plan_leads_there(line: Line, plan: [Mutter], goals: [Word]) {
-  require is_tidy(line, plan, goals)
+pub proof fn tidy_plan_leads_there(line: Line, plan: [Mutter], goals: [Word], parking: Parking) {
+  require is_tidy(line, plan, goals, parking)
   claim leads_to(line, plan, goals)
 
   if not plan.is_empty() {
-    tidy_plan_leads_there(after(line, plan[0]), plan[1..], goals)
+    tidy_plan_leads_there(after(line, plan[0]), plan[1..], goals, parking)
   }
 }
 
@@ -43,7 +50,7 @@ pub spec fn tidied(line: Line, plan: [Mutter]) -> [Mutter] {
   require clears(line, plan)
   decreases line.sum(word => delay(word, plan))
   claim result.size <= plan.size and clears(line, result)
-  claim is_tidy(line, result, replayed(line, result))
+  claim is_tidy(line, result, replayed(line, result), :first_unused)
 
   goals = replayed(line, plan)
   next = retold(line, plan, goals)
@@ -51,7 +58,7 @@ pub spec fn tidied(line: Line, plan: [Mutter]) -> [Mutter] {
   proof each_word_meets_its_fate(line, next)
   proof retelling_tidies_or_hastens(line, plan, goals)
   if is_as_quick(line, plan, next) {
-    proof tidy_plan_leads_there(line, next, goals)
+    proof tidy_plan_leads_there(line, next, goals, :first_unused)
     prove replayed(line, next) == goals
     return next
   }
@@ -88,7 +95,7 @@ proof fn retelling_tidies_or_hastens(line: Line, plan: [Mutter], goals: Line) {
 
   spec told = retold(line, plan, goals)
   claim clears(line, told) and is_as_quick(line, told, plan)
-  claim if is_as_quick(line, plan, told) { is_tidy(line, told, goals) }
+  claim if is_as_quick(line, plan, told) { is_tidy(line, told, goals, :first_unused) }
 
   if plan.is_empty() { return }
   if not would_change(line, plan[0]) {
@@ -128,7 +135,7 @@ proof fn reparking_does_no_harm(line: Line, plan: [Mutter], goals: Line) {
   require not plan.is_empty() and would_change(line, plan[0])
 
   spec next = reparked(line, plan, goals)
-  claim is_worth_trying(line, goals, next[0])
+  claim is_worth_trying(line, goals, next[0], :first_unused)
   claim clears(line, next) and is_as_quick(line, next, plan)
   claim if is_as_quick(line, plan, next) { leads_to(line, next, goals) }
 
