@@ -10,12 +10,14 @@ import ./rules/dream { Dream }
 import ./rules/fortnight
 import ./rules/game { Game }
 import ./rules/line { waiting }
-import ./rules/words { Letter }
+import ./rules/pins { Pins }
+import ./rules/words { Letter, Word }
 import ./thinking { think }
 
 pub var evening = Evening.of_chapter(fortnight.chapters[0])
 pub var game = Game(@evening.night)
 pub var draft = Draft.blank
+pub var pins = Pins()
 pub var hint: Advice? = none
 var is_asleep = false
 
@@ -44,7 +46,7 @@ task follow_the_address {
 fn turn_to(take next: Evening) {
   if next.name == @evening.name { return }
   @evening = next
-  start_over()
+  start_afresh()
 }
 
 // The night is in hand before its address is, so that it isn't searched for twice.
@@ -82,10 +84,19 @@ fn next_due() -> Evening {
 
 // Everything that the player does comes through here, so neither a hint nor the search for one
 // outlives its moment.
-fn set_draft(take next: Draft) {
+fn drop_hint() {
   ask_the_cat.stop()
-  @draft = next
   @hint = none
+}
+
+pub fn toggle_pin(place: Int, word: Word) {
+  drop_hint()
+  @pins.press(place, word)
+}
+
+fn set_draft(take next: Draft) {
+  drop_hint()
+  @draft = next
 
   // With the focus there, Enter says the mutter, however its letters were chosen.
   if @draft is :ready(_) { Window.focus("mutter") }
@@ -137,6 +148,11 @@ pub fn start_over() {
   set_draft(:blank)
   @is_asleep = false
   @game = Game(@evening.night)
+}
+
+pub fn start_afresh() {
+  @pins = Pins()
+  start_over()
 }
 
 pub fn fall_asleep() {

@@ -14,3 +14,9 @@ pub fn text_of(tab: BrowserTab, selector: Str) -> Text { tab.texts(css(selector)
 pub fn waiting(tab: BrowserTab) -> Text {
   tab.texts(css(".word")).map(word => word.replace(" ", "")).join(" ")
 }
+
+// Opens the list of a worry, by its present spelling, and presses a word there.
+pub fn pin(tab: BrowserTab, worry: Str, word: Str) {
+  tab.click("What {worry} could become")
+  tab.click(word)
+}

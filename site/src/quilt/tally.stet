@@ -1,7 +1,6 @@
 // The mutters that have been said, and a star for each that's left.
 import icons { Icon }
 import ../play
-import ../rules/words { show_letter }
 
 pub view Tally() {
   live left = play.game.mutters_left()
@@ -9,7 +8,7 @@ pub view Tally() {
   <div class="tally">
     for turn, mutter in play.game.mutters key turn {
       <span class="said" role="img" aria-label={mutter.sentence()}>
-        "{show_letter(mutter.from)}→{show_letter(mutter.to)}"
+        {mutter.arrow()}
       </span>
     }
     for star in 0..@left {

@@ -17,6 +17,7 @@ pub view Room() {
     <ol class="line of-{play.game.line.size}" aria-label="Worries">
       for place, worry in play.game.night.worries key (place, worry) {
         <Worry
+          place={place}
           look={@first_look + place}
           original={worry}
           word={play.game.line[place]}

@@ -29,6 +29,14 @@
 .bubble::after { top: calc(100% + .85rem); left: 46%; width: .38rem }
 button.bubble:hover { background: #544d98 }
 
+.pinned { display: flex; flex-wrap: wrap; justify-content: center; gap: 0 .45em }
+.pin { display: flex; flex-basis: 100%; align-items: center; justify-content: center; gap: .2em; font-size: 1.15em }
+button.bubble:has(.pinned) { grid-template-columns: auto; box-shadow: inset 0 0 0 1px var(--gold) }
+
+/* A broken pin still shows when its worry has gone, and the bubble with it. */
+s { visibility: visible; color: var(--rose); font: 1em var(--font-heading); letter-spacing: .06em }
+p.bubble s { font-size: clamp(.72rem, 6.4cqw, .95rem) }
+
 small { grid-column: 1 / -1; color: var(--mist); font-size: .95em; font-style: italic }
 
 p.bubble { grid-template-columns: auto }
@@ -42,13 +50,27 @@ p.bubble { grid-template-columns: auto }
 
 .goals {
   display: grid;
-  grid-template-columns: repeat(auto-fill, minmax(4.6rem, 1fr));
+  grid-template-columns: repeat(auto-fill, minmax(5.2rem, 1fr));
   gap: .4rem;
   font: 1.05rem var(--font-heading);
 }
 
+.goals button {
+  min-height: 2.2rem;
+  padding: 0;
+  border: 0;
+  background: #ffffff10;
+  box-shadow: none;
+  color: inherit;
+  font: inherit;
+}
+
+.goals button:hover { background: #544d98 }
+.goals button[aria-pressed=true] { background: #464083; box-shadow: inset 0 0 0 2px var(--gold) }
+
 @container (max-width: 10.5rem) {
   .bubble { grid-template-columns: auto auto; row-gap: 1px; height: 4.1rem; border-radius: 1.1rem }
+  s + i { display: none }
 }
 
 @media (max-width: 640px), (max-height: 660px) {

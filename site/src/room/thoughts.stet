@@ -1,44 +1,87 @@
 // The bubble in which a worry thinks of what it would rather be.
+import icons { Icon }
 import ../drawers/drawer { Drawer }
+import ../play
 import ../rules/gentle { is_gentle }
+import ../rules/pins { is_broken, swaps }
 import ../rules/wishes { Wish }
 import ../rules/words { Word, show, show_letter }
 
 const wishes_in_a_bubble = 6
 
-pub view Thoughts(word: Word, wishes: [Wish]) {
+pub view Thoughts(place: Int, word: Word, wishes: [Wish]) {
   var is_open = false
+  live pin = play.pins.at(place)
+  live broken = if @pin is some(pin) and is_broken(pin, word) { some(pin) } else { none }
+
+  fn press(goal: Word) {
+    play.toggle_pin(place, goal)
+    @is_open = false
+  }
 
   if is_gentle(word) {
-    <p class="bubble granted">"{show(word)}!"</p>
+    <p class="bubble granted"><CrossedOut pin={@broken}/><span>"{show(word)}!"</span></p>
   } else if wishes.is_empty() {
-    <p class="bubble knotted">"Too tangled to turn gentle"</p>
+    <p class="bubble knotted">
+      <CrossedOut pin={@broken}/><span>"Too tangled to turn gentle"</span>
+    </p>
   } else {
-    <button class="bubble" aria-label="What {show(word)} could become" on.click={@is_open = true}>
-      <small>"I'd rather be…"</small>
-      for rank, wish in wishes key rank {
-        if rank < wishes_in_a_bubble { <Goal word={word} goal={wish.word}/> }
+    <button
+      class="bubble"
+      aria-label="What {show(word)} could become"
+      aria-describedby={if @pin is not none { "pin-{place}" }}
+      on.click={@is_open = true}
+    >
+      if @pin is some(pin) and @broken is none {
+        <span class="pinned" id="pin-{place}">
+          <span class="pin"><Icon name={icons.pin}/><Goal word={word} goal={pin}/></span>
+          for swap in swaps(word, pin) key swap.from { " " <span>{swap.arrow()}</span> }
+        </span>
+      } else {
+        <small id="pin-{place}"><CrossedOut pin={@broken}/><i>"I'd rather be…"</i></small>
+        for rank, wish in wishes key rank {
+          if rank < wishes_in_a_bubble { <Goal word={word} goal={wish.word}/> }
+        }
       }
     </button>
   }
 
   if @is_open {
-    <AllWishes word={word} wishes={wishes} on.close={@is_open = false}/>
+    <Drawer title="{show(word)} could become…" on.close={@is_open = false}>
+      <p>
+        "The letters that would have to change are lit. Matching letters always change together. "
+        "Press a word to pin it, or the pinned word to unpin it."
+      </p>
+      // A broken pin is in no group, so this is the only way to unpin it.
+      if @broken is some(pin) {
+        <div class="goals">
+          <button aria-pressed={true} on.click={press(pin)}><CrossedOut pin={pin}/></button>
+        </div>
+      }
+      <AllWishes word={word} wishes={wishes} pin={@pin} on.press={press(value)}/>
+    </Drawer>
   }
 }
 
-view AllWishes(word: Word, wishes: [Wish], on.close) {
-  <Drawer title="{show(word)} could become…" on.close={on.close()}>
-    <p>"The letters that would have to change are lit. Matching letters always change together."</p>
-    for changes in 1..=word.size {
-      group = wishes.filter(wish => wish.changes == changes)
-      if group.is_empty() { continue }
-      <h3>"By swapping {changes.with_noun("letter", "letters")}"</h3>
-      <div class="goals">
-        for wish in group key wish.word { <Goal word={word} goal={wish.word}/> }
-      </div>
-    }
-  </Drawer>
+view AllWishes(word: Word, wishes: [Wish], pin: Word?, on.press: Word) {
+  for changes in 1..=word.size {
+    group = wishes.filter(wish => wish.changes == changes)
+    if group.is_empty() { continue }
+    <h3>"By swapping {changes.with_noun("letter", "letters")}"</h3>
+    <div class="goals">
+      for wish in group key wish.word {
+        <button aria-pressed={pin == wish.word} on.click={on.press(wish.word)}>
+          <Goal word={word} goal={wish.word}/>
+        </button>
+      }
+    </div>
+  }
+}
+
+view CrossedOut(pin: Word?) {
+  if pin is some(broken) {
+    <s role="img" aria-label="{show(broken)}, a broken pin">{show(broken)}</s> " "
+  }
 }
 
 view Goal(word: Word, goal: Word) {

@@ -7,7 +7,7 @@ import ../rules/words { Letter, Word, show, show_letter }
 import ./monster { Monster, Mood }
 import ./thoughts { Thoughts }
 
-pub view Worry(look: Int, original: Word, word: Word, preview: Word) {
+pub view Worry(place: Int, look: Int, original: Word, word: Word, preview: Word) {
   live has_left = is_gentle(word)
   live could_become = wishes.of(preview)
 
@@ -19,7 +19,7 @@ pub view Worry(look: Int, original: Word, word: Word, preview: Word) {
   }
 
   <li class="worry" class.gone={@has_left} class.gentle={is_gentle(preview)}>
-    <div class="thoughts"><Thoughts word={preview} wishes={@could_become}/></div>
+    <div class="thoughts"><Thoughts place={place} word={preview} wishes={@could_become}/></div>
     <div class="figure">
       <div class="creature">
         <Monster look={look} mood={mood()}/>

@@ -40,6 +40,8 @@ pub fn Mutter.sentence(self) -> Text {
   "Every {show_letter(@from)} becomes {article(@to)} {show_letter(@to)}"
 }
 
+pub fn Mutter.arrow(self) -> Text { "{show_letter(@from)}→{show_letter(@to)}" }
+
 pub fn Mutter.change(self, word: [Letter]) -> Word {
   claim result.size == word.size
   claim every i in 0..word.size {
