@@ -3,7 +3,7 @@ import icons { Icon }
 import ../drawers/drawer { Drawer }
 import ../play
 import ../rules/gentle { is_gentle }
-import ../rules/pins { is_broken, swaps }
+import ../rules/pins { Choice, is_broken, ranked, swaps }
 import ../rules/wishes { Wish }
 import ../rules/words { Word, show, show_letter }
 
@@ -13,6 +13,8 @@ pub view Thoughts(place: Int, word: Word, wishes: [Wish]) {
   var is_open = false
   live pin = play.pins.at(place)
   live broken = if @pin is some(pin) and is_broken(pin, word) { some(pin) } else { none }
+  live aims = play.pins.aims(play.preview)
+  live choices = ranked(place, word, wishes, @aims)
 
   fn press(goal: Word) {
     play.toggle_pin(place, goal)
@@ -39,8 +41,8 @@ pub view Thoughts(place: Int, word: Word, wishes: [Wish]) {
         </span>
       } else {
         <small id="pin-{place}"><CrossedOut pin={@broken}/><i>"I'd rather be…"</i></small>
-        for rank, wish in wishes key rank {
-          if rank < wishes_in_a_bubble { <Goal word={word} goal={wish.word}/> }
+        for rank, choice in @choices key rank {
+          if rank < wishes_in_a_bubble { <Goal word={word} goal={choice.word}/> }
         }
       }
     </button>
@@ -52,30 +54,48 @@ pub view Thoughts(place: Int, word: Word, wishes: [Wish]) {
         "The letters that would have to change are lit. Matching letters always change together. "
         "Press a word to pin it, or the pinned word to unpin it."
       </p>
+      if not @aims.is_empty() {
+        <p>"A swap is new unless another worry's pin still needs it."</p>
+      }
       // A broken pin is in no group, so this is the only way to unpin it.
       if @broken is some(pin) {
         <div class="goals">
           <button aria-pressed={true} on.click={press(pin)}><CrossedOut pin={pin}/></button>
         </div>
       }
-      <AllWishes word={word} wishes={wishes} pin={@pin} on.press={press(value)}/>
+      <AllWishes
+        word={word}
+        choices={@choices}
+        pin={@pin}
+        has_aims={not @aims.is_empty()}
+        on.press={press(value)}
+      />
     </Drawer>
   }
 }
 
-view AllWishes(word: Word, wishes: [Wish], pin: Word?, on.press: Word) {
-  for changes in 1..=word.size {
-    group = wishes.filter(wish => wish.changes == changes)
+view AllWishes(word: Word, choices: [Choice], pin: Word?, has_aims: Bool, on.press: Word) {
+  for new_swaps in 0..=word.size {
+    group = choices.filter(choice => choice.new_swaps == new_swaps)
     if group.is_empty() { continue }
-    <h3>"By swapping {changes.with_noun("letter", "letters")}"</h3>
+    <h3>{heading(new_swaps, has_aims)}</h3>
     <div class="goals">
-      for wish in group key wish.word {
-        <button aria-pressed={pin == wish.word} on.click={on.press(wish.word)}>
-          <Goal word={word} goal={wish.word}/>
+      for choice in group key choice.word {
+        <button aria-pressed={pin == choice.word} on.click={on.press(choice.word)}>
+          <Goal word={word} goal={choice.word}/>
         </button>
       }
     </div>
   }
+}
+
+fn heading(new_swaps: Int, has_aims: Bool) -> Text {
+  if not has_aims {
+    return "By swapping {new_swaps.with_noun("letter", "letters")}"
+  }
+
+  if new_swaps == 0 { return "With no new swaps" }
+  "With {new_swaps.with_noun("new swap", "new swaps")}"
 }
 
 view CrossedOut(pin: Word?) {

@@ -127,3 +127,42 @@ test "pins change neither what the mutters do nor the dream" {
   for each_tab in [tab, unpinned] { each_tab.click("Fall asleep") }
   expect tab.is_visible("A deep sleep") and tab.screen() == unpinned.screen()
 }
+
+fn wishes_in(tab: BrowserTab, number: Int) -> Text {
+  tab.texts(css(".worry:nth-child({number}) .goal")).join(" ")
+}
+
+test "the words that share swaps with other pins come first" {
+  tab = open_tab("/")
+  pin(tab, "BILLS", "BELLS")
+  expect wishes_in(tab, 3) == "SHIP DEER TREE WREN CAMP CARP"
+  pin(tab, "DEBT", "TENT")
+  expect wishes_in(tab, 3).starts_with("TREE SHIP")
+
+  tab.click("What DRIP could become")
+  expect text_of(tab, "dialog h3")
+    == "With 1 new swap | With 2 new swaps | With 3 new swaps | With 4 new swaps"
+  expect text_of(tab, ".goals:nth-of-type(1) .goal") == "TREE"
+  tab.click("TREE")
+
+  // TREE needs I→E too, but a worry's own pin makes nothing shared.
+  tab.click("What BILLS could become")
+  expect text_of(tab, "dialog h3").starts_with("With no new swaps | With 1 new swap")
+  expect text_of(tab, ".goals:nth-of-type(1) .goal") == "BELLS"
+  tab.click("Close")
+  tab.click("What DEBT could become")
+  expect text_of(tab, "dialog h3").starts_with("With 1 new swap")
+}
+
+test "a pin that the preview reaches or breaks shares no swaps" {
+  (tab, unpinned) = (open_tab("/"), open_tab("/"))
+  pin(tab, "BILLS", "BELLS")
+  keys = each(["b", "h"], ["s", "l"], ["i", "e"])
+  for each_tab in [tab, unpinned] {
+    for key in keys { each_tab.press(key) }
+    each_tab.click(css(".worry:nth-child(3) .bubble"))
+  }
+
+  expect wishes_in(tab, 3) == wishes_in(unpinned, 3)
+  expect text_of(tab, "dialog h3") == text_of(unpinned, "dialog h3")
+}

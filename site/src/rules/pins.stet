@@ -1,7 +1,7 @@
 // The gentle words that the player is aiming for. A game knows nothing of them.
 import ./gentle { is_gentle }
 import ./plans
-import ./wishes { can_become }
+import ./wishes { Wish, can_become }
 import ./words { Letter, Mutter, Word }
 
 pub type Pins { by_place: Map<Int, Word> = Map() }
@@ -22,6 +22,39 @@ pub fn Pins.press(edit self, place: Int, word: Word) {
   claim every other: Int { other == place or @at(other) == (old self).at(other) }
 
   if @at(place) == word { _ = @by_place.swap_remove(place) } else { @by_place[place] = word }
+}
+
+// A waiting worry, as it's spelled now, and its pin, which isn't broken.
+pub data Aim { place: Int, word: Word, pin: Word }
+
+// The pins that count and have yet to be reached, from the left.
+pub fn Pins.aims(self, line: [Word]) -> List<Aim> {
+  claim every aim in result {
+    aim.is_of(line)
+      and @at(aim.place) == aim.pin
+      and not is_gentle(aim.word)
+      and can_become(aim.word, aim.pin)
+  }
+
+  claim every place, word in line {
+    if @at(place) is some(pin) and not is_gentle(word) and not is_broken(pin, word) {
+      result.has(Aim { place, word, pin })
+    }
+  }
+
+  claim every i in 1..result.size { result[i - 1].place < result[i].place }
+
+  var aims: List<Aim> = []
+  for place, word in line {
+    pin = @at(place) else continue
+    if not is_gentle(word) and not is_broken(pin, word) { aims.push(Aim { place, word, pin }) }
+  }
+
+  aims
+}
+
+pub spec fn Aim.is_of(self, line: [Word]) -> Bool {
+  0 <= @place < line.size and line[@place] == @word and is_gentle(@pin)
 }
 
 // Its worry has left as another word, or has matching letters that it would part.
@@ -55,4 +88,18 @@ pub fn swaps(word: [Letter], goal: [Letter]) -> List<Mutter> {
   }
 
   found
+}
+
+pub data Choice { word: Word, new_swaps: Int }
+
+// A worry's wishes, with the fewest new swaps first, and otherwise in their own order. A swap is
+// new unless another worry's pin still needs it.
+pub fn ranked(place: Int, word: Word, wishes: [Wish], aims: [Aim]) -> List<Choice> {
+  shared = aims.filter(aim => aim.place != place).flat_map(aim => swaps(aim.word, aim.pin))
+  wishes
+    .map(wish => Choice {
+      word: wish.word,
+      new_swaps: swaps(word, wish.word).count(swap => not shared.has(swap)),
+    })
+    .sorted_by(choice => choice.new_swaps)
 }
