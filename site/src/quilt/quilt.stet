@@ -4,10 +4,12 @@ import ../art/picture { Picture }
 import ../play
 import ./composer { Alphabet, Sentence }
 import ./narration
+import ./pin_count { PinCount }
 import ./tally { Tally }
 
 pub view Controls() {
   <Tally/>
+  <PinCount/>
   <div class="middle">
     match play.stage {
       :muttering => <Sentence/>

@@ -1,6 +1,7 @@
 // The gentle words that the player is aiming for. A game knows nothing of them.
 import ./gentle { is_gentle }
-import ./plans
+import ./plans { fate }
+import ./solver { Effort, solve_for }
 import ./wishes { Wish, can_become }
 import ./words { Letter, Mutter, Word }
 
@@ -25,7 +26,7 @@ pub fn Pins.press(edit self, place: Int, word: Word) {
 }
 
 // A waiting worry, as it's spelled now, and its pin, which isn't broken.
-pub data Aim { place: Int, word: Word, pin: Word }
+pub data Aim { place: Int, word: Word, pin: Word } where is_gentle(pin)
 
 // The pins that count and have yet to be reached, from the left.
 pub fn Pins.aims(self, line: [Word]) -> List<Aim> {
@@ -54,7 +55,7 @@ pub fn Pins.aims(self, line: [Word]) -> List<Aim> {
 }
 
 pub spec fn Aim.is_of(self, line: [Word]) -> Bool {
-  0 <= @place < line.size and line[@place] == @word and is_gentle(@pin)
+  0 <= @place < line.size and line[@place] == @word
 }
 
 // Its worry has left as another word, or has matching letters that it would part.
@@ -65,7 +66,7 @@ pub fn is_broken(pin: Word, word: Word) -> Bool {
 // No mutters at all can bring a worry to a pin that's crossed out.
 pub proof fn a_broken_pin_is_out_of_reach(pin: Word, word: Word, plan: [Mutter]) {
   require is_broken(pin, word)
-  claim plans.fate(word, plan) != pin
+  claim fate(word, plan) != pin
 
   plans.fate_is_never_ruled_out(word, plan)
 }
@@ -102,4 +103,26 @@ pub fn ranked(place: Int, word: Word, wishes: [Wish], aims: [Aim]) -> List<Choic
       new_swaps: swaps(word, wish.word).count(swap => not shared.has(swap)),
     })
     .sorted_by(choice => choice.new_swaps)
+}
+
+// The fewest mutters that turn every pinned worry into its pin, whatever happens to the others, or
+// none if that's more than are left.
+pub fn count(aims: [Aim], left: Int, effort: Effort = :until_it_knows) -> Int? {
+  claim if effort is :until_it_knows { succeeds }
+  claim if succeeds and result is some(fewest) {
+    fewest <= left and any plan: List<Mutter> { plan.size == fewest and reaches(plan, aims) }
+  }
+
+  claim if succeeds {
+    every plan: List<Mutter> {
+      if reaches(plan, aims) { plan.size >= (result else (left + 1)) }
+    }
+  }
+
+  answer = solve_for(aims.map(aim => aim.word), aims.map(aim => aim.pin), left, effort: effort)
+  if answer is :found(plan) { plan.size } else { none }
+}
+
+pub spec fn reaches(plan: [Mutter], aims: [Aim]) -> Bool {
+  every aim in aims { fate(aim.word, plan) == aim.pin }
 }

@@ -1,3 +1,6 @@
+import random
+import ./fortnight { chapters }
+import ./plain_search
 import ./words { spell, spell_mutters }
 
 expect swaps(spell("DRIP"), spell("TREE")) == spell_mutters("DT IE PE")
@@ -14,4 +17,24 @@ test "with no pins, or only its own, a worry's wishes keep their order" (word: [
   own = found.map(wish => Aim { place: 1, word, pin: wish.word })
   expect ranked(1, word, found, own[..min(each(0, 1), own.size)])
     == found.map(wish => Choice { word: wish.word, new_swaps: wish.changes })
+}
+
+test "the count is the plain search's, for pins all over the hand-picked nights" {
+  set_time_limit(120s)
+  var rng = random.new(each(0..140))
+  var pins = Pins()
+  var by_place = Map<Int, Word>()
+  var pinned: List<Word> = []
+  night = chapters[rng.below(chapters.size)].night()
+  for place, worry in night.worries {
+    if rng.below(2) == 0 { continue }
+    nearest = wishes.of(worry)
+    word = nearest[rng.below(min(12, nearest.size))].word
+    pins.press(place, word)
+    by_place[pinned.size] = word
+    pinned.push(worry)
+  }
+
+  expect count(pins.aims(night.worries), night.allowed())
+    == plain_search.fewest(pinned, night.allowed(), pins: by_place)
 }
