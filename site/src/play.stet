@@ -4,7 +4,7 @@ import widgets/toasts
 import ./evening { Evening, today }
 import ./journal
 import ./music_box
-import ./rules/advice { Advice, advise }
+import ./rules/advice { Advice, advise_with }
 import ./rules/draft { Draft }
 import ./rules/dream { Dream }
 import ./rules/fortnight
@@ -128,8 +128,8 @@ pub action ask_the_cat() {
   skip if running
 
   if @stage == :cleared { return }
-  asked_about = @game
-  answer = await think(effort => advise(asked_about, effort: effort)) catch _ {
+  (asked_about, aiming_for) = (@game, @pins)
+  answer = await think(effort => advise_with(aiming_for, asked_about, effort: effort)) catch _ {
     toasts.show("The cat couldn't think that through. Check your connection, and ask again.")
     return
   }

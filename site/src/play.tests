@@ -1,5 +1,5 @@
 import test_tabs { BrowserTab, css, open_tab, wait }
-import ./player { say, text_of }
+import ./player { pin, say, text_of }
 
 with test_tabs
 
@@ -100,4 +100,84 @@ test "leaving for a link that's still being checked drops the cat's question" {
   tab.forward()
   wait(1h)
   expect text_of(tab, ".narration") == "Still here: MENT, FLU, EMAIL, and NEWS."
+}
+
+fn ask(tab: BrowserTab) -> Text {
+  tab.click("Ask the cat")
+  wait(1s)
+  text_of(tab, ".narration")
+}
+
+test "following the cat ends on every pin, even if that costs the deep sleep" {
+  tab = open_tab("/")
+  pin(tab, "BILLS", "HILLS")
+  pin(tab, "DEBT", "NEST")
+  pin(tab, "DRIP", "SHIP")
+  expect text_of(tab, ".pin-count") == "Your pins take 5 mutters."
+  for _ in 0..5 {
+    expect ask(tab).starts_with("The cat would try this.")
+    tab.press("enter")
+  }
+
+  tab.click("Fall asleep")
+  expect tab.is_visible("A light sleep") and text_of(tab, ".figment") == "HILLS | NEST | SHIP"
+}
+
+test "the cat names the pins from the left, as far as the first that leaves no way" {
+  tab = open_tab("/")
+  pin(tab, "BILLS", "BLOOM")
+  expect text_of(tab, ".pin-count") == "Your pins take 3 mutters."
+  expect ask(tab) == "The cat sees no way to BLOOM from here. Try another pin."
+  expect text_of(tab, ".blank") == "? | ?"
+
+  pin(tab, "BILLS", "ROLLS")
+  pin(tab, "DEBT", "BEAM")
+  expect text_of(tab, ".pin-count") == "Your pins take 5 mutters."
+  expect ask(tab) == "The cat sees no way to ROLLS and BEAM from here. Try another pin."
+  expect text_of(tab, ".blank") == "? | ?"
+
+  pin(tab, "DRIP", "CAMP")
+  expect text_of(tab, ".pin-count") == "Your pins can't be reached with the mutters left."
+  expect ask(tab) == "The cat sees no way to ROLLS and BEAM from here. Try another pin."
+  expect text_of(tab, ".blank") == "? | ?"
+}
+
+test "the cat passes over a broken pin" {
+  tab = open_tab("/?night=2")
+  pin(tab, "LATE", "CAKE")
+  pin(tab, "TASK", "EASE")
+  say(tab, "tk")
+  expect ask(tab) == "The cat would try this. EASE would wander off."
+  expect text_of(tab, ".blank") == "K | E"
+}
+
+test "if the room can't be emptied at all, the cat says to go back, whatever is pinned" {
+  tab = open_tab("/")
+  pin(tab, "DEBT", "TENT")
+  say(tab, "lb")
+  expect ask(tab) == "The cat sees no way from here. Take back 1 mutter."
+}
+
+test "pinning or unpinning drops the cat's advice, and leaves the blanks" {
+  tab = open_tab("/")
+  for _ in 0..2 {
+    expect ask(tab).starts_with("The cat would try this.")
+    blanks = text_of(tab, ".blank")
+    tab.click(css(".worry:nth-child(3) .bubble"))
+    tab.click("TREE")
+    expect not text_of(tab, ".narration").starts_with("The cat")
+    expect text_of(tab, ".blank") == blanks and not blanks.has('?')
+  }
+}
+
+test "pinning drops the cat's question" {
+  set_time_limit(120s)
+  tab = open_hard_game()
+  tab.click("Ask the cat")
+  expect_thinking(tab)
+  pin(tab, "FLU", "ELM")
+  wait(1h)
+  expect text_of(tab, ".narration") == "Still here: MENT, FLU, EMAIL, and NEWS."
+  expect text_of(tab, ".blank") == "? | ?"
+  expect text_of(tab, ".pin-count") == "Your pins take 2 mutters."
 }

@@ -9,6 +9,7 @@ pub live text = match play.hint {
   some(:go_on(_)) => "The cat would try this. {forecast()}"
   some(:go_back(steps)) =>
     "The cat sees no way from here. Take back {steps.with_noun("mutter", "mutters")}."
+  some(:no_way_to(pins)) => "The cat sees no way to {names(pins)} from here. Try another pin."
   none => situation()
 }
 

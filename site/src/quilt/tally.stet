@@ -7,9 +7,7 @@ pub view Tally() {
 
   <div class="tally">
     for turn, mutter in play.game.mutters key turn {
-      <span class="said" role="img" aria-label={mutter.sentence()}>
-        {mutter.arrow()}
-      </span>
+      <span class="said" role="img" aria-label={mutter.sentence()}>{mutter.arrow()}</span>
     }
     for star in 0..@left {
       <span class="unsaid"><Icon name={icons.star} fill="currentColor"/></span>

@@ -1,7 +1,10 @@
 import random
 import ./fortnight { chapters }
+import ./gentle { is_gentle }
 import ./line { waiting }
+import ./night { Night }
 import ./plain_search
+import ./wishes
 import ./words { alphabet }
 
 fn blundered(number: Int, blunders: Int) -> Game {
@@ -65,4 +68,57 @@ test "a search that runs out of effort gives no advice" {
   var game = Game(chapters[0].night())
   expect game.mutter(Mutter { from: 'B', to: 'H' })
   expect advise(game, effort: :at_most(100)) fails solver.GaveUp {}
+}
+
+// Pins that were chosen before the blunders, so that some are broken or reached. About half are
+// where the night's own solution ends, or else there would seldom be a way.
+fn pins_for(night: Night, seed: Int) -> Map<Int, Word> {
+  var pinned = Map<Int, Word>(), rng = random.new(seed)
+  for place, end in after_all(night.worries, night.solution) {
+    nearest = wishes.of(night.worries[place])
+    match rng.below(4) {
+      0 => pinned[place] = end
+      1 => pinned[place] = nearest[rng.below(min(6, nearest.size))].word
+      else => continue
+    }
+  }
+
+  pinned
+}
+
+fn would_part(word: Word, pin: Word) -> Bool {
+  for i, letter in word {
+    if word.find(letter) is some(first) and pin[first] != pin[i] { return true }
+  }
+
+  false
+}
+
+test "with pins, the cat says what the plain search would, and following it ends on them" {
+  set_time_limit(5m)
+  var game = blundered(each(0..14), each(0..2)), pressed = Pins(), whole = Map<Int, Word>()
+  var named: List<Word> = [], is_blocked = false
+  for place, pin in pins_for(game.night, each(0..5) + game.night.worries[0][0]) {
+    pressed.press(place, pin)
+    if is_gentle(game.line[place]) or would_part(game.line[place], pin) { continue }
+    whole[place] = pin
+    if is_blocked { continue }
+    named.push(pin)
+    is_blocked = not plain_search.can_clear(game.line, game.mutters_left(), pins: whole)
+  }
+
+  steps = steps_needed(game)
+  if steps > 0 {
+    expect advise_with(pressed, game) == :go_back(steps)
+  } else if is_blocked {
+    expect advise_with(pressed, game) == :no_way_to(named)
+  } else {
+    fewest = plain_search.fewest(game.line, game.mutters_left(), pins: whole) else panic("no way")
+    for _ in 0..fewest {
+      :go_on(plan) = advise_with(pressed, game) else panic("the cat lost its way")
+      expect game.mutter(plan[0])
+    }
+
+    expect game.stage() == :cleared and whole.all((place, pin) => game.line[place] == pin)
+  }
 }

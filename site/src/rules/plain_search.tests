@@ -9,7 +9,9 @@ import ./words { Letter, Word, alphabet }
 
 // A word that has a pin in its place has to end as that.
 pub fn can_clear(line: [Word], left: Int, pins: Map<Int, Word> = Map()) -> Bool {
-  has_goals(line, pins, [], Needs {}, left)
+  var needs = Needs {}
+  for place, pin in pins { needs = needs.adding(line[place], pin) }
+  has_goals(line, pins, [], needs, left)
 }
 
 pub fn fewest(line: [Word], limit: Int, pins: Map<Int, Word> = Map()) -> Int? {
@@ -44,7 +46,13 @@ fn must_part(word: [Letter], goal: [Letter]) -> Bool {
   false
 }
 
-fn has_goals(line: [Word], pins: Map<Int, Word>, goals: List<Word>, needs: Needs, left: Int) -> Bool {
+fn has_goals(
+  line: [Word],
+  pins: Map<Int, Word>,
+  goals: List<Word>,
+  needs: Needs,
+  left: Int,
+) -> Bool {
   word = line.get(goals.size) else return can_reach(line, goals, left)
   gentle.all.any(entry => {
     if entry.word.size != word.size { return false }
