@@ -2,6 +2,7 @@
 import ./game { Game }
 import ./line { Line, after_all, is_clear, needs_at_least, replayed, waiting }
 import ./pins { Aim, Pins, is_broken, reaches }
+import ./plans { clears, clears_to, each_word_meets_its_fate, leads_to }
 import ./solver { Answer, Effort, solve, solve_for }
 import ./words { Mutter, Word }
 
@@ -38,6 +39,10 @@ pub fn advise_with(pins: Pins, game: Game, effort: Effort = :until_it_knows) -> 
 
   // Pins make no difference to whether it says to go back, or how far.
   claim if succeeds and result is :go_back(steps) { is_way_back(game, steps) }
+
+  prove every plan: List<Mutter> { leads_to(game.line, plan, replayed(game.line, plan)) } by {
+    each_word_meets_its_fate(game.line, plan)
+  }
 
   aims = pins.aims(game.line)
   if aims.is_empty() { return advise(game, effort: effort) }
@@ -81,7 +86,17 @@ fn way_to(aims: [Aim], game: Game, effort: Effort) -> Answer {
   // The pinned words go first, since they rule out most goals for the others.
   pinned = aims.map(aim => aim.word)
   others = waiting(game.line).filter(word => not pinned.has(word))
-  solve_for(pinned + others, aims.map(aim => aim.pin), game.mutters_left(), effort: effort)
+  goals = aims.map(aim => aim.pin)
+  prove every plan: List<Mutter> {
+    is_way(game.line, aims, plan) == clears_to(pinned + others, plan, goals)
+  } by {
+    each_word_meets_its_fate(game.line, plan)
+    prove is_clear(replayed(game.line, plan)) == clears(game.line, plan)
+    prove clears(game.line, plan) == clears(pinned + others, plan)
+    prove reaches(plan, aims) == leads_to((pinned + others)[..goals.size], plan, goals)
+  }
+
+  solve_for(pinned + others, goals, game.mutters_left(), effort: effort)
 }
 
 // What it says when there are no pins.

@@ -96,6 +96,9 @@ pub data Choice { word: Word, new_swaps: Int }
 // A worry's wishes, with the fewest new swaps first, and otherwise in their own order. A swap is
 // new unless another worry's pin still needs it.
 pub fn ranked(place: Int, word: Word, wishes: [Wish], aims: [Aim]) -> List<Choice> {
+  claim is_permutation(result.map(choice => choice.word), wishes.map(wish => wish.word))
+  claim every i in 1..result.size { result[i - 1].new_swaps <= result[i].new_swaps }
+
   shared = aims.filter(aim => aim.place != place).flat_map(aim => swaps(aim.word, aim.pin))
   wishes
     .map(wish => Choice {

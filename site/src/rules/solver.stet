@@ -12,6 +12,7 @@ import ./plans {
 }
 import ./tidy {
   Parking, first_unused, is_tidy, is_unused, is_worth_trying, tidied, tidy_plan_leads_there,
+  trimmed,
 }
 import ./wishes { Wish, can_become }
 import ./words { Letter, Mutter, Word, alphabet }
@@ -63,9 +64,15 @@ pub fn solve_for(words: Line, goals: Line, limit: Int, effort: Effort = :until_i
     }
   }
 
-  plan = shortest(words, goals, :anywhere, limit, effort) else return :impossible
+  plan = shortest(words, goals, :anywhere, limit, effort) else {
+    proof trimmed_plans_are_enough(words, goals, limit)
+    return :impossible
+  }
+
   end = after_all(words, plan)
   if not is_clear(end) or end[..goals.size] != goals { panic("the plan is wrong") }
+  proof each_word_meets_its_fate(words, plan)
+  proof trimmed_plans_are_enough(words, goals, plan.size - 1)
   :found(plan)
 }
 
@@ -89,6 +96,9 @@ fn shortest(
   if search.wishes.any(choices => choices.is_empty()) { return none }
 
   for place, goal in goals {
+    invariant are_forced(search.links.pairs, words, goals[..place])
+
+    proof any_plan_joins(words[place])
     if not can_become(words[place], goal) { return none }
     search.links.join(words[place], goal)
   }

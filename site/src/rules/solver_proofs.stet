@@ -133,3 +133,18 @@ proof fn tidy_plans_are_enough(line: Line, length: Int) {
     prove tidied(waiting(line), plan).size > length
   }
 }
+
+proof fn trimmed_plans_are_enough(words: Line, goals: Line, length: Int) {
+  require leads_nowhere(words, goals, :anywhere, length)
+  claim every plan: List<Mutter> {
+    if clears_to(words, plan, goals) { plan.size > length }
+  } by {
+    each_word_meets_its_fate(words, plan)
+    spec end = replayed(words, plan)
+    spec short = trimmed(words, plan, end)
+    tidy_plan_leads_there(words, short, end, :anywhere)
+    each_word_meets_its_fate(words, short)
+    prove replayed(words, short) == end
+    prove meets(short, words, goals) and clears(words, short)
+  }
+}

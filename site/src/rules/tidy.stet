@@ -66,6 +66,18 @@ pub spec fn tidied(line: Line, plan: [Mutter]) -> [Mutter] {
   tidied(line, next)
 }
 
+// If letters may be parked anywhere, it's enough to leave out the mutters that change nothing.
+pub spec fn trimmed(line: Line, plan: [Mutter], goals: Line) -> [Mutter] {
+  require leads_to(line, plan, goals)
+  decreases plan.size
+  claim result.size <= plan.size and is_tidy(line, result, goals, :anywhere)
+
+  if plan.is_empty() { return plan }
+  proof first_then_rest(line, plan)
+  rest = trimmed(after(line, plan[0]), plan[1..], goals)
+  if would_change(line, plan[0]) { [plan[0]] + rest } else { rest }
+}
+
 // How many of the mutters this word waits through.
 spec fn delay(word: Word, plan: [Mutter]) -> Int {
   claim result >= 0
