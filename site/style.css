@@ -14,7 +14,7 @@
 }
 
 /* On a computer the whole room grows and shrinks with the window, so that all of it is in sight. */
-@media (min-width: 900px) {
+@media (min-width: 900px) and (min-height: 501px) {
   html { font-size: clamp(85%, min(2vh, 1.4vw), 150%) }
 }
 

@@ -24,3 +24,14 @@ main {
   display: grid;
   grid-template: 1fr auto / minmax(0, 1fr);
 }
+
+/* A small phone, either way up. Other style sheets have the same query, and together they bring the
+   whole game into sight. */
+@media (max-width: 640px) and (max-height: 799px), (max-height: 500px) {
+  header { padding-block: 0 }
+}
+
+/* On its side, a phone has the quilt beside the room. */
+@media (max-height: 500px) and (orientation: landscape) {
+  main:has(:global(.bed)) { grid-template: 1fr / minmax(0, 1fr) min(22.5rem, 50%) }
+}

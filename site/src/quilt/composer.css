@@ -64,3 +64,11 @@
   .alphabet { --across: 9 }
   .patch { height: 2.25rem }
 }
+
+@media (max-width: 640px) and (max-height: 799px), (max-height: 500px) {
+  .composer { column-gap: .6rem }
+  .composer button { min-height: 2.1rem; padding: 0 1rem }
+  .sentence { font-size: 1.1rem }
+  .alphabet { --across: 9; row-gap: 4px }
+  .patch { height: 2rem }
+}

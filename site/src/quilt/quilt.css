@@ -27,7 +27,7 @@ h3 { font-size: 2rem }
 /* Where there's room, the cat sleeps on a corner of the bed. */
 .asleep { width: 1.5rem; margin-top: -.5rem }
 
-@media (min-width: 900px) {
+@media (min-width: 900px) and (min-height: 501px) {
   .actions .cat { position: absolute; z-index: 1; top: -2.4rem; right: 6%; flex-direction: column; gap: 0 }
   .actions .cat:hover { background: none; color: var(--gold) }
   .actions .cat[aria-disabled=true] { color: transparent; opacity: 1 }
@@ -41,4 +41,11 @@ h3 { font-size: 2rem }
 @media (max-width: 640px) {
   .middle { min-height: 13rem; gap: .3rem }
   .narration { display: grid; align-items: center; min-height: 2.5em; font-size: .95rem }
+}
+
+@media (max-width: 640px) and (max-height: 799px), (max-height: 500px) {
+  .middle { min-height: 11.2rem; gap: .15rem }
+  h3 { font-size: 1.6rem }
+  .narration { display: grid; align-items: center; min-height: 2.3em; font-size: .875rem; line-height: 1.15 }
+  .actions button { min-height: 2rem; padding: 0 .5rem }
 }

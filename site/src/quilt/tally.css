@@ -18,3 +18,8 @@
 
 .unsaid { display: flex; color: var(--gold); font-size: 1rem }
 .count { margin-left: .3rem }
+
+@media (max-width: 640px) and (max-height: 799px), (max-height: 500px) {
+  .tally { gap: .15rem; min-height: 1.25rem; font-size: .8rem }
+  .said { padding: 0 .2rem; font-size: .7rem }
+}

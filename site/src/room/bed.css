@@ -26,3 +26,12 @@ svg {
 
 /* With no controls on it, the quilt is still about as long, so the bed stays where it is. */
 .quilt:empty::before { content: ""; height: 16.6rem }
+
+@media (max-width: 640px) and (max-height: 799px), (max-height: 500px) {
+  .quilt { gap: .15rem; padding: .2rem .5rem; border-radius: 1.5rem 1.5rem 0 0 }
+  .quilt:empty::before { height: 16rem }
+}
+
+@media (max-height: 500px) and (orientation: landscape) {
+  .bed { align-self: end }
+}

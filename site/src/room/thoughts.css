@@ -29,7 +29,7 @@
 .bubble::after { top: calc(100% + .85rem); left: 46%; width: .38rem }
 button.bubble:hover { background: #544d98 }
 
-.pinned { display: flex; flex-wrap: wrap; justify-content: center; gap: 0 .45em }
+.pinned { display: flex; flex-wrap: wrap; justify-content: center; gap: 0 .55em; font-size: max(1em, 11.5px) }
 .pin { display: flex; flex-basis: 100%; align-items: center; justify-content: center; gap: .2em; font-size: 1.15em }
 button.bubble:has(.pinned) { grid-template-columns: auto; box-shadow: inset 0 0 0 1px var(--gold) }
 
@@ -75,4 +75,26 @@ p.bubble { grid-template-columns: auto }
 
 @media (max-width: 640px), (max-height: 660px) {
   .bubble { height: 4.1rem; margin-bottom: .6rem }
+}
+
+@media (max-width: 640px) and (max-height: 799px), (max-height: 500px) {
+  .bubble {
+    display: flex;
+    flex-wrap: wrap;
+    align-items: center;
+    justify-content: center;
+    gap: 0 .7em;
+    height: 3rem;
+    margin-bottom: .4rem;
+    padding: 0 .2rem;
+    border-radius: .9rem;
+    font-size: .72rem;
+  }
+
+  .bubble::before { top: calc(100% + 1px); width: .35rem }
+  .bubble::after { content: none }
+  .bubble > .goal:nth-of-type(n + 4) { display: none }
+  small, .pinned, p.bubble s { flex-basis: 100% }
+  p.bubble s, .bubble.knotted { font-size: .72rem }
+  .bubble.granted { font-size: 1.1rem }
 }

@@ -9,7 +9,7 @@
 
 .figure {
   position: relative;
-  height: var(--figure-height, clamp(4.5rem, 40vh - 11.5rem, 85cqw));
+  height: var(--figure-height, clamp(4.5rem, 40vh - 12.5rem, 85cqw));
 }
 
 .word {
@@ -67,10 +67,13 @@
   inset: 0;
   width: 100%;
   height: 100%;
-  transform: translateY(-4.2rem) scale(.62);
+  transform: translateY(var(--rise, -4.2rem)) scale(.62);
   filter: drop-shadow(0 0 18px #fff2c480);
   animation: wander 2.4s ease-in-out, hover 5s 2.4s ease-in-out infinite;
 }
+
+/* It keeps clear of a pin that's crossed out. */
+.worry:has(:global(s)) .wanderer { --rise: -1.2rem }
 
 .farewell {
   display: grid;
@@ -100,4 +103,11 @@
 
 @keyframes hover {
   50% { translate: 0 -.5rem }
+}
+
+@media (max-width: 640px) and (max-height: 799px), (max-height: 500px) {
+  .word, .farewell { height: min(23cqw, 1.75rem) }
+  .tile { font-size: min(13cqw, 1.25rem) }
+  .farewell { font-size: .85rem }
+  .wanderer { --rise: -1.2rem; scale: 1.3 }
 }
