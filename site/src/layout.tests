@@ -96,3 +96,32 @@ test "every hand-picked night fits a small phone, from the first mutter to the l
   expect tab.is_visible("Still wide awake.")
   expect_to_fit_small_phones(tab)
 }
+
+fn expect_legible_dream(tab: BrowserTab, within: Str) {
+  scene = tab.bounding_box(css("{within} .scene"))
+  words = tab.bounding_boxes(css("{within} .figment text"))
+  for i, word in words {
+    // A line of 11-pixel type is 12 pixels high.
+    expect word.height >= 11.99 and not words[..i].any(other => other.overlaps(word))
+    expect scene.x <= word.x and word.x + word.width <= scene.x + scene.width
+  }
+}
+
+test "the words in a dream can be read on a phone, in bed and in the gallery" {
+  set_time_limit(120s)
+
+  // Four wide words, or five that are closer together.
+  (night, mutters) = each(("XOONS-XOTHS-XOUSE-XUSIC", "xm"), ("13", "hl ls cg ge sb ey"))
+  tab = open_tab("/?night={night}")
+  say(tab, mutters)
+  tab.click("Fall asleep")
+  wait(2s)
+  for (width, height) in small_phones + [(320, 568), (430, 800)] {
+    tab.resize(width, height)
+    expect_legible_dream(tab, ".frame")
+    tab.click("Dreams")
+    wait(1s)
+    expect_legible_dream(tab, "figure:first-child")
+    tab.click("Close")
+  }
+}

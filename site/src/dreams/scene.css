@@ -1,3 +1,5 @@
+.canvas { container-type: inline-size }
+
 .scene {
   display: block;
   width: 100%;
@@ -10,6 +12,11 @@ text {
   letter-spacing: .18em;
   text-anchor: middle;
 }
+
+/* Type shrinks with the picture, which is 800 units wide. These keep it at 11 pixels or more. */
+@container (max-width: 560px) { text { font-size: 22px; letter-spacing: .12em } }
+@container (max-width: 410px) { text { font-size: 28px; letter-spacing: .04em } }
+@container (max-width: 320px) { text { font-size: 33px; letter-spacing: 0 } }
 
 .aurora { fill: none; stroke-width: 44; opacity: .6; filter: blur(15px) }
 .star { fill: #fff6dc; animation: twinkle 4s ease-in-out infinite }

@@ -10,19 +10,21 @@ import ./staging { Sky, Spot, height, width }
 pub view Scene(dream: Dream) {
   live sky = staging.sky_of(dream)
 
-  <svg
-    class="scene"
-    viewBox="0 0 {width} {height}"
-    style.background="linear-gradient({@sky.top}, {@sky.horizon} 80%)"
-    role="img"
-    aria-label="A dream of {locale.list(dream.figments.map(figment => figment.noun))}"
-  >
-    <Backdrop dream={dream} sky={@sky}/>
-    <g class="sailing"><Placed drawing={comforts.sleeper} spot={staging.bed_spot(dream)}/></g>
-    for place, figment in dream.figments key place {
-      <Apparition figment={figment} spot={staging.spot_of(dream, place)}/>
-    }
-  </svg>
+  <div class="canvas">
+    <svg
+      class="scene"
+      viewBox="0 0 {width} {height}"
+      style.background="linear-gradient({@sky.top}, {@sky.horizon} 80%)"
+      role="img"
+      aria-label="A dream of {locale.list(dream.figments.map(figment => figment.noun))}"
+    >
+      <Backdrop dream={dream} sky={@sky}/>
+      <g class="sailing"><Placed drawing={comforts.sleeper} spot={staging.bed_spot(dream)}/></g>
+      for place, figment in dream.figments key place {
+        <Apparition figment={figment} spot={staging.spot_of(dream, place)}/>
+      }
+    </svg>
+  </div>
 }
 
 view Backdrop(dream: Dream, sky: Sky) {
@@ -70,7 +72,7 @@ view Apparition(figment: Figment, spot: Spot) {
       }
     }
     <Placed drawing={@drawing} spot={spot}/>
-    <text x={spot.x} y={spot.y + spot.size / 2 + 20}>{show(figment.word)}</text>
+    <text x={spot.x} y={spot.y + spot.size / 2 + 8} dy=".75em">{show(figment.word)}</text>
   </g>
 }
 
