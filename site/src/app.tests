@@ -140,6 +140,7 @@ test "the help gives the rules and the keys" {
   tab = open_tab("/")
   tab.click("How to play")
   expect tab.is_visible("Gentle words wander off") and tab.is_visible("Ask the cat for a hint")
+  expect tab.is_visible("Pin a plan")
 }
 
 test "Enter still says the mutter after a stray click" {

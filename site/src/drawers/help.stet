@@ -16,6 +16,12 @@ pub view Help() {
     "Each worry is thinking of the gentle words that it's nearest to. Press its bubble for the rest. "
     "Once two of its letters match, no mutter can part them."
   </Rule>
+  <Rule motif={:star} title="Pin a plan">
+    "Press a word in a worry's list to pin it, and again to unpin it. Its bubble shows the swaps that "
+    "it needs, and words that share them come first for the others. The quilt counts the mutters "
+    "that your pins take, and the cat aims for them. Pins are free, and forbid nothing. One that's "
+    "crossed out can't be reached unless you take a mutter back."
+  </Rule>
   <Rule motif={:moon} title="Empty the room, and dream">
     "Every night can be cleared with one mutter to spare. Leave that one unsaid for a deep sleep. "
     "Taking a mutter back is free, and so is asking the cat."
