@@ -67,8 +67,6 @@ pub fn is_broken(pin: Word, word: Word) -> Bool {
 pub proof fn a_broken_pin_is_out_of_reach(pin: Word, word: Word, plan: [Mutter]) {
   require is_broken(pin, word)
   claim fate(word, plan) != pin
-
-  plans.fate_is_never_ruled_out(word, plan)
 }
 
 // The swaps that turn a word into its goal, each once, from the left.

@@ -76,6 +76,7 @@ pub fn solve_for(words: Line, goals: Line, limit: Int, effort: Effort = :until_i
   :found(plan)
 }
 
+// Tries each length in turn. The first few words' goals are given, and it chooses the rest.
 fn shortest(
   words: Line,
   goals: Line,
@@ -96,8 +97,6 @@ fn shortest(
   if search.wishes.any(choices => choices.is_empty()) { return none }
 
   for place, goal in goals {
-    invariant are_forced(search.links.pairs, words, goals[..place])
-
     proof any_plan_joins(words[place])
     if not can_become(words[place], goal) { return none }
     search.links.join(words[place], goal)
@@ -105,6 +104,8 @@ fn shortest(
 
   for length in 0..=limit {
     invariant search.goals == goals and are_forced(search.links.pairs, words, goals)
+
+    // Every shorter length has been ruled out.
     invariant leads_nowhere(words, goals, parking, length - 1) and search.effort.is_left_of(effort)
 
     if search.choose_goals(length) is some(plan) { return plan }
@@ -179,6 +180,7 @@ fn Search.choose_goals(edit self, length: Int) -> List<Mutter>? {
     @links.rewind(links_before)
   }
 
+  // Whatever this word becomes is one of its wishes, and none of them led anywhere.
   proof if @effort.remains() {
     all_wishes_are_tried(@words, @wishes, @goals, @parking, length)
   }

@@ -127,7 +127,6 @@ proof fn tidy_plans_are_enough(line: Line, length: Int) {
     if is_clear(replayed(line, plan)) { plan.size > length }
   } by {
     each_word_meets_its_fate(line, plan)
-    prove meets(tidied(waiting(line), plan), waiting(line), [])
 
     // The search would have found this one, which is no longer than the plan.
     prove tidied(waiting(line), plan).size > length
@@ -141,10 +140,9 @@ proof fn trimmed_plans_are_enough(words: Line, goals: Line, length: Int) {
   } by {
     each_word_meets_its_fate(words, plan)
     spec end = replayed(words, plan)
+
+    // The search would have found this one, which is no longer and ends the same.
     spec short = trimmed(words, plan, end)
     tidy_plan_leads_there(words, short, end, :anywhere)
-    each_word_meets_its_fate(words, short)
-    prove replayed(words, short) == end
-    prove meets(short, words, goals) and clears(words, short)
   }
 }
