@@ -26,7 +26,7 @@ A pin lets you try a plan before you mutter. Press a worry's bubble, and then a 
 The bubble then shows that word and the swaps that it still needs, as in "TREE D→T I→E P→E". A worry
 has one pin at most: another word replaces it, and pressing the pinned word unpins it. Pins are free,
 and forbid no mutter. They outlast Take back and Start over, and go with a change of night, a reload
-or "Dream it differently".
+or "Dream it differently". Choosing the same night again keeps them.
 
 - **A pin is broken** while its worry has left as another word, or has matching letters that the pin
   would part. It's then crossed out, and counts for nothing. Taking back can mend it. While its worry
@@ -48,6 +48,8 @@ An easy question is answered at once. Any other goes to a worker, and the page s
 thinking: the cat in the narration, the count with "Counting…", the form under its field, and a link
 in an empty room. Most everyday lines take under a second on a desktop, and a few take 20 seconds.
 **Some nonsense lines take minutes.** The slowest that was tried, QWXZV VZXWQ XQVWZ ZVQXW, took eight.
+With pins, the slowest that were found on a hand-picked night took half a second. On one of those
+20-second lines, a count took 7 seconds, and the cat took two minutes to be sure that there was no way.
 
 Keys and buttons answer meanwhile, and asking again changes nothing. A question that's dropped
 stops, and its answer never shows.
@@ -62,6 +64,12 @@ stops, and its answer never shows.
 If the worker's script can't be fetched, as when the device is offline, the page says that it
 couldn't check, and not that there's no way. A date's night is dealt without a worker, which can
 hold the page up for most of a second.
+
+## Small screens
+
+On a phone that's less than 800 pixels high, the titles and monsters shrink, and a bubble shows three
+words. On its side, a phone has the quilt beside the room. Every hand-picked night fits 360×640 and
+844×390 without scrolling.
 
 ## What must always hold
 
@@ -109,21 +117,32 @@ These are proved of the code in site/src/rules, for every input.
   from any point in between.
 - **A word's wishes are just the gentle words of its size that don't part its matching letters.** No
   mutters can turn it into any other gentle word, so one with no wishes really is too tangled.
+- **A pin that's called broken can't be reached,** by any mutters. The pins that count are just those
+  of waiting worries that aren't broken, and pressing a word changes no other worry's pin.
+- **A pin's swaps are just those that it needs, each once.** Their order is only tested.
+- **The count is the fewest.** No mutters at all reach the pins sooner, and if it says that they
+  can't be reached with those that are left, they can't. That they can be reached in that many is
+  checked on every call, by playing it through.
+- **With pins, the cat offers a shortest way,** and never says that there's none when there is. That
+  the way empties the room and ends on every pin that isn't broken is checked on every call. The pins
+  that it names are the first few from the left. There's no way to those, and there is one without
+  the last.
 
 ## What's only tested
 
 - That the search comes to an end, and doesn't fail its own check. It's compared with a plain search
   that shares only the gentle list, on 100 lines of up to four worries and six mutters. So is the
   cat, after each first mutter of night 1, and after up to five random blunders on each hand-picked
-  night.
+  night. So are the count and the cat with pins, on the hand-picked nights.
 - That the page passes on what the search said, says when it's thinking, and never shows the answer
   to a question that was dropped. Three things were only tried by hand, in Chromium: that the page
   stays responsive, that dropped work stops, and what it says when it can't start a worker.
 - That the hand-picked nights pass their check, and that both searches agree with their pars.
-- That following the cat gets you to sleep.
+- That following the cat, one hint after another, gets you to sleep and ends on your pins.
+- That pins change no mutter and no dream, and when they go. A game doesn't hold them.
 - That a date's link gives everyone the same night. Each night of 2027 is pinned, with a few far
   dates, and two links are opened in several time zones and languages.
-- That wishes come nearest first.
+- That wishes come nearest first, and which of their swaps are new.
 - All that the page shows and does: the preview, the counts, the keys, the links, the dream's
   picture and verse, saving and loading dreams, and the fit on a phone.
 
@@ -144,7 +163,7 @@ The tests run the sound's code, but nobody has listened to it.
 |-|-|
 | rules/ | The rules, the search and the word lists, with no vars or views |
 | rules/plans, chains, tidy, solver_proofs | The proof that the search misses nothing. None of it runs |
-| play.stet, journal.stet, evening.stet | The game in hand, the saved dreams, and the night at each address |
+| play.stet, journal.stet, evening.stet | The game in hand and its pins, the saved dreams, and the night at each address |
 | thinking.stet | Hands a hard search to a worker |
 | room/, quilt/ | The worries, and the controls |
 | dreams/, art/ | The dream, and the pictures that it's made of |
