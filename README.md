@@ -20,6 +20,17 @@ plain address opens at the first night that you haven't cleared, or at tonight's
 The page is HTML and SVG, written in Stet. Stet's pages are experimental, and this one has only
 been tried in Chromium.
 
+## The gentle list
+
+There are 301 gentle words, and they're the same on every night. The list has had two editions. The
+second added QUILT, BEDS, DREAM, POEMS, BEACH, RIVER and TOAST, and took none away.
+
+- **A saved dream keeps to the edition that it was earned under.** One in which GUILT went by way of
+  QUILT to a quill is still of a quill, and still deep. One whose worry was TOAST still shows, though
+  TOAST is no longer let in, by the form or by a link.
+- **Dates are dealt with the latest edition,** so the second gave a few of them another night. The
+  hand-picked nights kept their worries and their pars.
+
 ## Pins
 
 A pin lets you try a plan before you mutter. Press a worry's bubble, and then a word in its list.
@@ -82,8 +93,9 @@ words. On its side, a phone has the quilt beside the room. Every hand-picked nig
 - **Pins never change what a mutter does, or the dream that it earns.**
 - **A dream, once earned, must never change or vanish, in this version or any later one.** Nothing
   that the player does loses or changes one, except to make it deep. A dream is saved as its mutters
-  and replayed when it's read, so before the gentle list is ever changed, the dreams that are already
-  saved need a way to keep their words.
+  and replayed when it's read, so an edition of the gentle list never changes once it's out.
+- **A worry leaves exactly when it spells a gentle word,** old or new.
+- **Every night can be cleared, and allows one mutter more than it needs.**
 
 ## The rules, and what's proved
 
