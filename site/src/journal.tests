@@ -276,3 +276,55 @@ fn expect_three_deep_dreams(tab: BrowserTab) {
   expect tab.count(css(".gallery .aurora")) == 3
   tab.click("Close")
 }
+
+// Wins from before QUILT and six more words turned gentle. Each spells one of those on its way: as
+// a worry, in the player's mutters or in the night's solution.
+table EarlyWin | worries: Str | solution: Str | mutters: Str  | words: Str     | is_deep: Bool {
+  past_quilt   | "GUILT"      | "GQ TL"       | "GQ TL"       | "QUILL"        | true
+  around_quilt | "GUILT"      | "GQ TL"       | "TL GQ"       | "QUILL"        | true
+  in_company   | "GUILT TAKE" | "TL GQ"       | "GQ TL"       | "QUILL | LAKE" | true
+  past_beds    | "FEDS"       | "FS EU"       | "FB DE"       | "BEES"         | true
+  past_dream   | "CREAM"      | "CG RL"       | "CD DG RL"    | "GLEAM"        | false
+  past_poems   | "POETS"      | "EO TL"       | "TM EO ML"    | "POOLS"        | false
+  past_beach   | "LEACH"      | "LP HE"       | "LB BP HE"    | "PEACE"        | false
+  from_river   | "RIVER"      | "RT IR EA VE" | "RT IR EA VE" | "TREAT"        | true
+  from_toast   | "TOAST"      | "OR AO SU"    | "OR AO SU"    | "TROUT"        | true
+}
+
+// As those versions wrote it. It isn't made from an Entry, since that type can change.
+fn EarlyWin.saved(self) -> Text {
+  worries = @worries.words().list().map(word => "[{word.bytes.map(byte => "{byte}").join(",")}]")
+  (solution, mutters) = (saved_mutters(@solution), saved_mutters(@mutters))
+  "\{\"worries\":[{worries.join(",")}],\"solution\":[{solution}],\"mutters\":[{mutters}]}"
+}
+
+fn saved_mutters(pairs: Str) -> Text {
+  pairs.words().list().map(pair => "\{\"from\":{pair[0]},\"to\":{pair[1]}}").join(",")
+}
+
+type Keeping = as_a_record | in_the_old_diary
+
+fn open_with(win: EarlyWin, keeping: Keeping) -> BrowserTab {
+  tab = open_tab("/")
+  match keeping {
+    :as_a_record => {
+      record = `{"number":0,"entry":` + win.saved() + `}`
+      tab.store_file("worries-at-the-bedside.wins/early", record.bytes)
+    }
+    :in_the_old_diary => {
+      tab.store(:local, "worries-at-the-bedside.diary", `{"entries":[` + win.saved() + `]}`)
+    }
+  }
+
+  tab.reload()
+  tab
+}
+
+test "a dream from the first gentle list keeps its worries, its words and its depth" {
+  win = each(EarlyWin.all)
+  tab = open_with(win, each(Keeping.all))
+  tab.click("Dreams")
+  expect tab.is_visible("1 dream so far, {Int(win.is_deep)} from a deep sleep.")
+  expect text_of(tab, ".gallery .figment") == win.words
+  expect text_of(tab, "figcaption") == "Once {win.worries.replace(" ", ", ")}"
+}
