@@ -1,14 +1,23 @@
 // The nights that have been cleared, in the form that's saved.
 import json { Json }
 import ./dream { Dream }
+import ./editions { Edition }
 import ./game { Game }
 import ./line { Line }
-import ./night { Night }
+import ./night { spare_mutters }
 import ./words { Mutter }
 
 // An entry holds what was muttered, and not what came of it. Its dream is earned all over again
 // whenever it's read, so a damaged entry can't make one that breaks the rules.
-pub data Entry { worries: Line, solution: List<Mutter>, mutters: List<Mutter> }
+pub data Entry {
+  worries: Line,
+  solution: List<Mutter>,
+  mutters: List<Mutter>,
+  // The gentle list that it was earned under. Entries didn't name one while there was only the
+  // first.
+  edition: Edition = :first,
+}
+
 Entry is Json
 
 // The newest entry is last.
@@ -19,27 +28,63 @@ pub fn Entry.of(game: Game) -> Entry {
   // What's written down gives back the very dream that was earned.
   claim result.dream() == Dream.earned_by(game)
 
-  Entry { worries: game.night.worries, solution: game.night.solution, mutters: game.mutters }
+  Entry {
+    worries: game.night.worries,
+    solution: game.night.solution,
+    mutters: game.mutters,
+    edition: editions.latest,
+  }
 }
 
 spec fn Entry.tells_of(self, game: Game) -> Bool {
-  @worries == game.night.worries and @solution == game.night.solution and @mutters == game.mutters
+  @edition == editions.latest
+    and @worries == game.night.worries
+    and @solution == game.night.solution
+    and @mutters == game.mutters
+}
+
+spec fn Entry.line_after(self, turns: Int) -> Line {
+  @edition.replayed(@worries, @mutters[..turns.clamp(0, @mutters.size)])
+}
+
+// It tells of a night that could be played, and was cleared, while its edition was the latest.
+spec fn Entry.is_a_win(self) -> Bool {
+  not @worries.is_empty()
+    and (every worry in @worries { not @edition.has(worry) })
+    and @edition.is_clear(@edition.replayed(@worries, @solution))
+    and @mutters.size <= @solution.size + 1
+    and (every turn in 0..@mutters.size { @line_after(turn + 1) != @line_after(turn) })
+    and @edition.is_clear(@edition.replayed(@worries, @mutters))
 }
 
 fn Entry.dream(self) -> Dream? {
+  // Words that were added later neither hide a dream nor change it.
+  claim (result is not none) == @is_a_win()
+  claim if result is some(dream) {
+    dream.figments.map(figment => figment.worry) == @worries
+      and dream.figments.map(figment => figment.word) == @edition.replayed(@worries, @mutters)
+      and dream.is_deep == (@mutters.size <= @solution.size)
+  }
+
   claim every played: Game {
     if @tells_of(played) { result == Dream.earned_by(played) }
   }
 
-  var game = Game(try Night.checked(@worries, @solution))
-  for turn, mutter in @mutters {
-    invariant game.night.worries == @worries and game.night.solution == @solution
-    invariant game.mutters == @mutters[..turn]
+  if @worries.is_empty() or @worries.any(worry => @edition.has(worry)) { return none }
+  if not @edition.is_clear(@edition.after_all(@worries, @solution)) { return none }
+  if @mutters.size > @solution.size + spare_mutters { return none }
 
-    if not game.mutter(mutter) { return none }
+  var now = @worries
+  for turn, mutter in @mutters {
+    invariant now == @line_after(turn)
+
+    next = @edition.after(now, mutter)
+    if next == now { return none }
+    now = next
   }
 
-  Dream.earned_by(game)
+  if not @edition.is_clear(now) { return none }
+  Dream.of(@worries, now, @mutters.size <= @solution.size)
 }
 
 pub fn Diary.dreams(self) -> List<Dream> {

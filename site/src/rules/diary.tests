@@ -19,6 +19,18 @@ test "an entry that doesn't clear its night in time has no dream" {
   expect diary.dreams().map(dream => dream.is_deep) == [false]
 }
 
+test "an entry that no game could have left has no dream" {
+  damaged = each(
+    Entry { ..entry(""), worries: [] },
+    Entry { ..entry("BH"), worries: spell_all("BILLS MOON") },
+    Entry { ..entry("BH"), solution: spell_mutters("BX") },
+    entry("ZX BH"),
+    entry("BH HM"),
+  )
+
+  expect damaged.dream() is none
+}
+
 // An entry has the par of the day that it was saved, and a change to the gentle list can alter
 // that.
 test "a deep dream isn't given up for a light one that had another par" {

@@ -29,18 +29,20 @@ pub fn Dream.earned_by(game: Game) -> Dream? {
     }
   }
 
+  Dream.of(game.night.worries, game.line, game.mutters.size <= game.night.par())
+}
+
+// Returns none unless every worry became a gentle word.
+pub fn Dream.of(worries: [Word], words: [Word], is_deep: Bool) -> Dream? {
+  require worries.size == words.size
+
   var figments: List<Figment> = []
-  for place, word in game.line {
+  for place, word in words {
     entry = try gentle.find(word)
-    figments.push(Figment {
-      worry: game.night.worries[place],
-      word,
-      noun: entry.noun,
-      motif: entry.motif,
-    })
+    figments.push(Figment { worry: worries[place], word, noun: entry.noun, motif: entry.motif })
   }
 
-  Dream { figments, is_deep: game.mutters.size <= game.night.par() }
+  Dream { figments, is_deep }
 }
 
 // The latest deep dream of these worries, or else the latest light one.

@@ -3,7 +3,7 @@ import ./gentle { is_gentle }
 import ./line { Line, after_all, is_clear, replayed }
 import ./words { Mutter }
 
-const spare_mutters = 1
+pub const spare_mutters = 1
 
 pub type Night { pub readonly worries: Line, pub readonly solution: List<Mutter> }
   claim not @worries.is_empty() and every worry in @worries { not is_gentle(worry) }
