@@ -68,6 +68,8 @@ test "a date's link leads to the same night anywhere, in any language, and on an
   for _ in 0..2 {
     tab.visit("/?night=2027-01-08")
     expect waiting(tab) == "FLOOD GALE GAFFE RATS" and text_of(tab, ".count") == "6 mutters left"
+    tab.visit("/?night=2027-01-09")
+    expect waiting(tab) == "COLD FEAR RISK DARK" and text_of(tab, ".count") == "6 mutters left"
     tab.visit("/?night=1969-12-31")
     expect waiting(tab) == "RATS RENT STORM PANIC"
     wait(36h)

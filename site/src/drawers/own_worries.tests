@@ -28,6 +28,9 @@ test "worries that won't do are explained, and the game stays as it was" {
   expect text_of(tab, "form p") == ""
   tab.press("enter")
   expect text_of(tab, "form p") == "MOON is gentle already."
+  tab.type("Your worries", "rent toast")
+  tab.press("enter")
+  expect text_of(tab, "form p") == "TOAST is gentle already."
   tab.click("Close")
   expect waiting(tab) == "DEHT DRIP"
 }

@@ -39,6 +39,14 @@ test "three different swaps can take two mutters" {
   expect count(tab) == "" and text_of(tab, "s, .pinned") == ""
 }
 
+test "two letters that trade places take three mutters" {
+  tab = open_tab("/?night=1")
+  expect text_of(tab, ".count") == "5 mutters left"
+  pin(tab, "DEBT", "BEDS")
+  expect text_of(tab, ".pinned") == "BEDS D→B B→D T→S"
+  expect count(tab) == "Your pins take 4 mutters."
+}
+
 test "a broken pin isn't counted" {
   tab = open_tab("/?night=2")
   pin(tab, "LATE", "CAKE")

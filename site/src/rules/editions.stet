@@ -7,6 +7,7 @@ import ./words { Mutter, Word, spell_all }
 // Dreams name their edition, so a row never changes once it's out. New words need a new row.
 pub table Edition | added: Str {
   first           | ""
+  second          | "QUILT BEDS DREAM POEMS BEACH RIVER TOAST"
 }
 
 Edition is Json

@@ -12,5 +12,6 @@ fn fingerprint(edition: Edition) -> Text {
 // If this fails, don't record a new answer for an old edition: saved dreams would change or vanish.
 // To add gentle words, add an edition that names them.
 test "an edition never changes" {
-  expect Edition.all.map(fingerprint) == ["294 words, 0691382518d90284"]
+  expect Edition.all.map(fingerprint)
+    == ["294 words, 0691382518d90284", "301 words, cb45b2a3b2910620"]
 }
