@@ -328,3 +328,36 @@ test "a dream from the first gentle list keeps its worries, its words and its de
   expect text_of(tab, ".gallery .figment") == win.words
   expect text_of(tab, "figcaption") == "Once {win.worries.replace(" ", ", ")}"
 }
+
+test "the same first mutter leads to a quill in an early dream, and to a quilt in a new one" {
+  tab = open_with(:past_quilt, each(Keeping.all))
+  tab.visit("/?night=GUILT")
+  say(tab, "gq")
+  tab.reload()
+  tab.click("Dreams")
+  expect tab.is_visible("2 dreams so far, 2 from a deep sleep.")
+  expect text_of(tab, ".gallery .figment") == "QUILT | QUILL"
+  tab.click("Close")
+  tab.click("Gentle words")
+  expect text_of(tab, "mark") == "QUILL | QUILT"
+}
+
+test "an early dream stays deep, though its mutters would now earn a light sleep" {
+  tab = open_with(:past_quilt, each(Keeping.all))
+  tab.visit("/?night=GUILT")
+  say(tab, "tl gq")
+  tab.click("Fall asleep")
+  expect tab.is_visible("A light sleep")
+  tab.reload()
+  tab.click("Dreams")
+  expect tab.is_visible("1 dream so far, 1 from a deep sleep.")
+  expect text_of(tab, ".gallery .figment") == "QUILL"
+}
+
+test "a new word that has left hears no more mutters when its dream is read back" {
+  tab = open_tab("/?night=GUILT-TAKE")
+  say(tab, "gq tl")
+  tab.reload()
+  tab.click("Dreams")
+  expect text_of(tab, ".gallery .figment") == "QUILT | LAKE"
+}

@@ -181,3 +181,18 @@ test "pinning drops the cat's question" {
   expect text_of(tab, ".blank") == "? | ?"
   expect text_of(tab, ".pin-count") == "Your pins take 2 mutters."
 }
+
+test "the cat finds its way to the words of the second edition, pinned or not" {
+  tab = open_tab("/?night=LIVER-ROAST")
+  if each(false, true) { pin(tab, "ROAST", "TOAST") }
+
+  // The night's own solution no longer works after this, so the cat has to search.
+  say(tab, "lx")
+  for _ in 0..2 {
+    expect ask(tab).starts_with("The cat would try this.")
+    tab.press("enter")
+  }
+
+  tab.click("Fall asleep")
+  expect text_of(tab, ".figment") == "RIVER | TOAST"
+}
