@@ -28,8 +28,8 @@ second added QUILT, BEDS, DREAM, POEMS, BEACH, RIVER and TOAST, and took none aw
 - **A saved dream keeps to the edition that it was earned under.** One in which GUILT went by way of
   QUILT to a quill is still of a quill, and still deep. One whose worry was TOAST still shows, though
   TOAST is no longer let in, by the form or by a link.
-- **Dates are dealt with the latest edition,** so the second gave a few of them another night. The
-  hand-picked nights kept their worries and their pars.
+- **Dates are dealt with the latest edition,** so the second gave 17 of those in 2027 another night.
+  The hand-picked nights kept their worries and their pars.
 
 ## Pins
 
@@ -123,6 +123,9 @@ These are proved of the code in site/src/rules, for every input.
 - **Dreams are kept.** Recording one loses no other, never makes a deep one light, and makes nothing
   up. It adds an entry just if the dream is new, and an entry gives back the dream that was
   earned. The best dream of a night is deep if any is. Saving and loading them is only tested.
+- **A saved dream is replayed with its own edition of the list.** It shows exactly when it's a win by
+  that edition, with the same worries, the words that they became then, and the depth that it had.
+  Which words each edition has is only tested, and so is that an entry that names none has the first.
 - **The plan behind a hint clears the room with the mutters that are left.** This is checked on
   every call, by playing it through.
 - **If the cat says to go back, there's a way on from there,** and there's none from here, or
@@ -153,7 +156,7 @@ These are proved of the code in site/src/rules, for every input.
 - That following the cat, one hint after another, gets you to sleep and ends on your pins.
 - That pins change no mutter and no dream, and when they go. A game doesn't hold them.
 - That a date's link gives everyone the same night. Each night of 2027 is pinned, with a few far
-  dates, and two links are opened in several time zones and languages.
+  dates, and three links are opened in several time zones and languages.
 - That wishes come nearest first, and which of their swaps are new.
 - All that the page shows and does: the preview, the counts, the keys, the links, the dream's
   picture and verse, saving and loading dreams, and the fit on a phone.
@@ -181,9 +184,13 @@ The tests run the sound's code, but nobody has listened to it.
 | dreams/, art/ | The dream, and the pictures that it's made of |
 | drawers/ | The dialogs: nights, dreams, gentle words and help |
 
-Changing the gentle list can shorten a hand-picked night, and change where a date's link leads.
-Tests report both. It could also change or hide a saved dream, which must never happen and which no
-test reports. Adding DENT would turn some saved tents into dents.
+To add gentle words, put them in rules/motifs.stet, name them in a new row of rules/editions.stet,
+and run `stet accept`. Without that row, adding DENT would turn some saved tents into dents, so a test
+holds each edition to its words, nouns and pictures. Editions can't yet take a word away. New words
+can also shorten a hand-picked night, and change where a date's link leads. Tests report both.
+
+A page from before the second edition, such as a tab that was left open, replays every dream with the
+first. It may miss or misread a newer dream until it's reloaded, but it changes nothing that's saved.
 
 The page uses Stet's look, icons, dialog, toasts and shortcuts. It leaves out extra/undo, since a
 game is already its list of mutters; tabs, since each dialog has one subject; and tooltips, since
