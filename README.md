@@ -99,20 +99,21 @@ words. On its side, a phone has the quilt beside the room. Every hand-picked nig
 
 ## The rules, and what's proved
 
-These are proved of the code in site/src/rules, for every input.
+These are proved of the code in site/src/rules, for every input. What the page shows of them is only
+tested. The proofs say that a search's answer is right, and **not that it comes**: one can take
+minutes, or run the tab out of memory first. REVIEWS.md has a case.
 
 - **A mutter changes every matching letter in every waiting word at once,** and no other letter.
 - **A worry leaves exactly when it spells a gentle word,** and no later mutter changes it. The rest
   wait in their order, and nobody joins them. Building the gentle list from its table is only tested.
 - **The night is won exactly when every word is gentle,** and lost exactly when the mutters are all
   spent and one isn't.
-- **Every night can be cleared, and allows one mutter more than its solution takes.** The solution
-  is checked each time a night is made, by playing it through. What's proved is that no night can
-  exist without passing that check, and that it accepts any line of worries with one that works.
-- **"It can't be done in fewer."** If the search finds a plan, no mutters at all could clear the line
-  sooner, and if it says that there's none within its limit, there isn't. So the par of a daily night,
-  or of your own, is the fewest possible. A hand-picked night's par is only tested, and one of those
-  would stand in for a date on which the dealer found no puzzle.
+- **Every night can be cleared, and allows one mutter more than its par,** which is the number that
+  its solution takes. The solution is checked each time a night is made, by playing it through. It's
+  proved that no night skips that check, and that a solution that works passes it.
+- **"It can't be done in fewer."** A date's night, or one of your own, can't be cleared in fewer
+  mutters than its par. For a hand-picked night that's only tested, and so it is for a date on which
+  no puzzle can be dealt, since a hand-picked night stands in.
 - **Your own worries are let in exactly when nine mutters or fewer can clear them.** The checks that
   come first, on their number and spelling, are only tested.
 - **A game never takes more mutters than are allowed,** and its line is always what those mutters
@@ -120,28 +121,29 @@ These are proved of the code in site/src/rules, for every input.
   change nothing. Taking one back removes just the last.
 - **There's a dream exactly when the room is empty.** It pairs each worry with the word that it
   became, and that word's noun and picture. It's deep exactly when it took no more than the par.
-- **Dreams are kept.** Recording one loses no other, never makes a deep one light, and makes nothing
-  up. It adds an entry just if the dream is new, and an entry gives back the dream that was
-  earned. The best dream of a night is deep if any is. Saving and loading them is only tested.
+- **Dreams are kept.** What's written down for a win gives back the dream that was earned. Gathering
+  the wins into the gallery loses no dream, makes none up, and never makes a deep one light. A night's
+  best dream is deep if any of them is. Saving and loading the wins is only tested, and so is that a
+  dream that's earned twice shows once.
 - **A saved dream is replayed with its own edition of the list.** It shows exactly when it's a win by
-  that edition, with the same worries, the words that they became then, and the depth that it had.
-  Which words each edition has is only tested, and so is that an entry that names none has the first.
+  that edition, with the worries, the words and the depth that it had then. Each edition's words, nouns
+  and pictures are only tested, and so is that a dream from before there were editions has the first.
 - **The plan behind a hint clears the room with the mutters that are left.** This is checked on
   every call, by playing it through.
-- **If the cat says to go back, there's a way on from there,** and there's none from here, or
-  from any point in between.
-- **A word's wishes are just the gentle words of its size that don't part its matching letters.** No
-  mutters can turn it into any other gentle word, so one with no wishes really is too tangled.
+- **If the cat says to go back, the room can be emptied from there,** and not from here, or from any
+  point in between. That way may not end on your pins.
+- **A worry's list has every gentle word that it could become.** It has just those of its length that
+  keep its matching letters matching. So a worry with none really is too tangled.
 - **A pin that's called broken can't be reached,** by any mutters. The pins that count are just those
   of waiting worries that aren't broken, and pressing a word changes no other worry's pin.
 - **A pin's swaps are just those that it needs, each once.** Their order is only tested.
 - **The count is the fewest.** No mutters at all reach the pins sooner, and if it says that they
   can't be reached with those that are left, they can't. That they can be reached in that many is
   checked on every call, by playing it through.
-- **With pins, the cat offers a shortest way,** and never says that there's none when there is. That
-  the way empties the room and ends on every pin that isn't broken is checked on every call. The pins
-  that it names are the first few from the left. There's no way to those, and there is one without
-  the last.
+- **While a pin counts, the cat offers a shortest way,** and never says that there's none when there
+  is. That the way empties the room and ends on every pin that isn't broken is checked on every call.
+- **If the cat sees no way to some pins, the room can't be emptied with all of them,** but it can
+  without the last that it names. It names them from the left.
 
 ## What's only tested
 
@@ -157,7 +159,7 @@ These are proved of the code in site/src/rules, for every input.
 - That pins change no mutter and no dream, and when they go. A game doesn't hold them.
 - That a date's link gives everyone the same night. Each night of 2027 is pinned, with a few far
   dates, and three links are opened in several time zones and languages.
-- That wishes come nearest first, and which of their swaps are new.
+- That a worry's list has the nearest words first, and which of their swaps are new.
 - All that the page shows and does: the preview, the counts, the keys, the links, the dream's
   picture and verse, saving and loading dreams, and the fit on a phone.
 
