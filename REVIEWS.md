@@ -53,3 +53,47 @@ README.md names all of these but the last.
   behind dialogs, double clicks, taking back from a dream, and a worker that couldn't be fetched.
 - Two tabs that win at once, a browser killed just after a win, a light dream made deep, and dreams
   earned in a build of the first edition and read by this one.
+
+## 2027-01-08, a second review, of b75ac32
+
+The code is as it was for the first review, so that bug is still open. One more was found, in the
+release build, in Chromium on a desktop. No answer was wrong, and no dream was lost.
+
+### Bug: four ordinary words can take five minutes to be let in
+
+**Input.** In a fresh browser, open Nights, and enter "liars alert dates alter" as your own worries.
+No pin is needed.
+
+**The right answer** is a night that allows 10 mutters, within seconds. D→C, I→E, L→P, T→K, A→S, E→A,
+P→T, R→W and K→R clear it, and a small search in C++ found that par in 7 seconds. README.md gives 20
+seconds for the slowest everyday lines, and warns of minutes only for nonsense.
+
+**What it did.** The form said "Thinking about those…" for 4 minutes 57 seconds, and then gave that
+night. Its link, `?night=LIARS-ALERT-DATES-ALTER`, showed an empty room for 5 minutes 58 seconds, and
+a reload began the wait again. The form's run stayed under 300 MB.
+
+**More inputs.** "waste stare alert steal" was let in after 2 minutes 21 seconds, and "later races
+alarm steal" was refused after 2 minutes 8 seconds. The C++ search gave the same answers in 2.5 and
+0.7 seconds. Such lines are rare. Of 986 lines of real words that were chosen to share or repeat their
+letters, 50 took over 5 seconds, and six took over a minute.
+
+### For the owner to decide
+
+- **Should the page ask the browser to keep its dreams for good?** README.md says that a dream must
+  never vanish. With several saved, `navigator.storage.persisted()` was false, and the page never asks.
+  So a browser that's short of room may erase them all, and there's no way to save a copy. No such
+  erasing was seen here.
+
+### Tried, with nothing wrong
+
+- What the searches say, against a separate plain search, on 86 dates and lines of one's own: 504
+  counts, 530 of the cat's answers of all three kinds, 53 pars, and the order and headings of 289
+  lists. The plain search gave up on 93 more, and the cat was only asked with five mutters or fewer left.
+- The cat with no pins, after 1,770 first mutters on everyday lines of four. The slowest, A→C on
+  `?night=ALARM-PRICE-LEAK-SALES`, took 26 seconds, and all but four took under 10.
+- Blocked site data and a full quota, which both warn at the win. Site data cleared during a game,
+  going Back to the page after another tab's win, and 1,500 wins, with which it opens in under a second.
+- The keyboard after the focused button is disabled or removed, a held Enter, an open list during Back
+  or the cat's late answer, 17 odd entries in the form, and five other languages.
+- All fourteen dreams and every picture, by eye. Six more screen sizes, high contrast, the copied link,
+  and that sound starts once it's switched on. Nobody has listened to it yet.
