@@ -1,7 +1,7 @@
 import random
 import ./fortnight { chapters }
 import ./plain_search
-import ./words { spell, spell_mutters }
+import ./words { spell, spell_all, spell_mutters }
 
 expect swaps(spell("DRIP"), spell("TREE")) == spell_mutters("DT IE PE")
 expect swaps(spell("BILLS"), spell("BLOOM")) == spell_mutters("IL LO SM")
@@ -37,4 +37,19 @@ test "the count is the plain search's, for pins all over the hand-picked nights"
 
   expect count(pins.aims(night.worries), night.allowed())
     == plain_search.fewest(pinned, night.allowed(), pins: by_place)
+}
+
+fn aims_of(worries: Str, goals: Str) -> List<Aim> {
+  var pins = Pins()
+  for place, goal in spell_all(goals) { pins.press(place, goal) }
+  pins.aims(spell_all(worries))
+}
+
+// The page spends this much before it says "Counting…".
+const at_once: Effort = :at_most(500_000)
+
+test "two pins that clash are counted at once" {
+  set_time_limit(120s)
+  (worries, goals) = each(("WORLD WORRY", "POOLS POPPY"), ("SHAME CRASH", "APPLE GRASS"))
+  expect count(aims_of(worries, goals), 10, effort: at_once) is none
 }
