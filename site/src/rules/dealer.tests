@@ -41,6 +41,13 @@ expect dealt(day_number("2028-02-29")) == "HISS DESK CASH RATS in 4"
 expect dealt(day_number("1969-12-31")) == "RATS RENT STORM PANIC in 5"
 expect dealt(day_number("9999-12-31")) == "LATE DEBT BANK BUMP in 5"
 
+// These dates pass over DUES, BAGS, HISS and LOCK, which a quicker search would find a way for.
+test "a deal that ran out of effort is still passed over" {
+  set_time_limit(120s)
+  expect dealt(day_number("3810-08-30")) == "FORM BANG LICE TAX in 5"
+  expect dealt(day_number("4338-02-03")) == "MOAN HOWL HAIL DOUBT in 5"
+}
+
 // The dates that the second edition of the gentle list dealt anew, with their nights before and
 // since.
 const dealt_anew: List<(Text, Text, Text)> = [
