@@ -1,5 +1,5 @@
 import test_tabs { BrowserTab, open_tab, wait }
-import ../player { pin, say, text_of }
+import ../player { pin, say, text_of, waiting }
 
 with test_tabs
 
@@ -109,4 +109,33 @@ test "a slow count never shows once the pins have changed" {
   expect count(tab) == "Your pins take 3 mutters."
   wait(1h)
   expect count(tab) == "Your pins take 3 mutters."
+}
+
+test "pins that clash are answered at once, and so are those that one order of leaving allows" {
+  set_time_limit(5m)
+  tab = open_tab("/?night=WORLD-COUGH-WORRY-COVID")
+  wait(1s)
+  expect text_of(tab, ".count") == "10 mutters left"
+  pin(tab, "WORRY", "POPPY")
+  expect count(tab) == "Your pins take 2 mutters."
+  pin(tab, "WORLD", "POOLS")
+  expect count(tab) == too_many
+
+  // FIELD can leave before POPPY's letters are joined.
+  pin(tab, "WORLD", "FIELD")
+  wait(1s)
+  expect count(tab) == "Your pins take 6 mutters."
+  say(tab, "wf oi re fp io ep")
+  expect count(tab) == "" and text_of(tab, "s, .pinned") == ""
+  expect waiting(tab) == "COUGH COVOD"
+}
+
+test "APPLE and GRASS clash too" {
+  set_time_limit(5m)
+  tab = open_tab("/?night=LEAKS-DOUBT-SHAME-CRASH")
+  wait(1s)
+  pin(tab, "SHAME", "APPLE")
+  expect count(tab) == "Your pins take 4 mutters."
+  pin(tab, "CRASH", "GRASS")
+  expect count(tab) == too_many
 }

@@ -3,7 +3,7 @@ import random
 import ./fortnight
 import ./line { needs_at_least }
 import ./night { Night }
-import ./solver { solve }
+import ./solver { Effort, Pruning, solve }
 import ./wishes
 import ./words { Word, spell_all }
 
@@ -11,8 +11,10 @@ const worries_a_night = 4
 const longest_solution = 5
 const most_deals = 300
 
-// A deal that takes more than this is passed over, so changing it could change a date's night.
-const effort_a_deal = 3_000_000
+// A deal that takes more than this is passed over. So changing either of these would change some
+// date's night, even if the search got quicker.
+const effort: Effort = :at_most(3_000_000)
+const pruning: Pruning = :by_links
 
 const pool: List<Word> = spell_all("""
   ACHE ALARM BAGS BANG BANK BILLS BITE BOSS BUG BUMP CASH CHORE COLD COST COUGH CRACK CRASH CREAK
@@ -34,7 +36,7 @@ pub fn deal(seed: Int) -> Night {
 
     // It's only a puzzle if some mutter has to do the work of two.
     limit = min(longest_solution, changes_one_by_one(worries) - 1)
-    answer = solve(worries, limit, effort: :at_most(effort_a_deal)) catch _ { continue }
+    answer = solve(worries, limit, effort: effort, pruning: pruning) catch _ { continue }
     :found(plan) = answer else continue
     if Night.checked(worries, plan) is some(night) { return night }
   }

@@ -25,6 +25,11 @@ pub spec fn leads_to(line: [Word], plan: [Mutter], goals: [Word]) -> Bool {
   goals.size == line.size and every place, word in line { fate(word, plan) == goals[place] }
 }
 
+// The plan takes the first few words to the goals that have been chosen for them.
+pub spec fn meets(plan: [Mutter], words: [Word], goals: [Word]) -> Bool {
+  goals.size <= words.size and every place, goal in goals { fate(words[place], plan) == goal }
+}
+
 // The plan clears the line, and its first few words end as these goals.
 pub spec fn clears_to(line: [Word], plan: [Mutter], goals: [Word]) -> Bool {
   clears(line, plan) and goals.size <= line.size and leads_to(line[..goals.size], plan, goals)

@@ -1,14 +1,15 @@
 // Looks for the shortest way to clear a line.
 //
 // There are hundreds of possible mutters at each turn, so it works from the other end. It first
-// chooses a gentle goal for each word, keeping only the choices that `Links` doesn't rule out, and
-// then looks for an order of mutters that reaches those goals.
+// chooses a gentle goal for each word, keeping only the choices that neither `Links` nor
+// `has_an_order` rules out, and then looks for an order of mutters that reaches those goals.
 import ./chains { joins, joins_a_word_to_its_fate, joins_all, joins_its_own, joins_words }
 import ./gentle { is_gentle }
 import ./line { Line, after, after_all, has_letter, is_clear, needs_at_least, replayed, waiting }
 import ./links { Links }
+import ./orders { has_an_order }
 import ./plans {
-  clears, clears_to, each_word_meets_its_fate, fate, fate_is_never_ruled_out, leads_to,
+  clears, clears_to, each_word_meets_its_fate, fate, fate_is_never_ruled_out, leads_to, meets,
 }
 import ./tidy {
   Parking, first_unused, is_tidy, is_unused, is_worth_trying, tidied, tidy_plan_leads_there,
@@ -24,11 +25,20 @@ pub type Answer = found(List<Mutter>) | impossible
 // Effort is counted in goals considered, and not in time, so every device gives the same answer.
 pub type Effort = at_most(Int) | until_it_knows
 const effort_of_a_mutter = 40
+const effort_of_trying_orders = 40
+
+// What rules goals out. It changes the effort that an answer takes, and never the answer.
+pub type Pruning = by_links | by_links_and_orders
 
 // Running out of effort is a failure and not an answer, so that it can't pass for "impossible".
 pub data GaveUp {}
 
-pub fn solve(line: Line, limit: Int, effort: Effort = :until_it_knows) -> Answer {
+pub fn solve(
+  line: Line,
+  limit: Int,
+  effort: Effort = :until_it_knows,
+  pruning: Pruning = :by_links_and_orders,
+) -> Answer {
   claim if effort is :until_it_knows { succeeds }
   claim if succeeds and result is :found(plan) {
     plan.size <= limit and is_clear(replayed(line, plan))
@@ -38,7 +48,7 @@ pub fn solve(line: Line, limit: Int, effort: Effort = :until_it_knows) -> Answer
   claim if succeeds and result is :found(plan) { needs_at_least(line, plan.size) }
   claim if succeeds and result is :impossible { needs_at_least(line, limit + 1) }
 
-  plan = shortest(waiting(line), [], :first_unused, limit, effort) else {
+  plan = shortest(waiting(line), [], :first_unused, pruning, limit, effort) else {
     proof tidy_plans_are_enough(line, limit)
     return :impossible
   }
@@ -64,7 +74,7 @@ pub fn solve_for(words: Line, goals: Line, limit: Int, effort: Effort = :until_i
     }
   }
 
-  plan = shortest(words, goals, :anywhere, limit, effort) else {
+  plan = shortest(words, goals, :anywhere, :by_links_and_orders, limit, effort) else {
     proof trimmed_plans_are_enough(words, goals, limit)
     return :impossible
   }
@@ -81,6 +91,7 @@ fn shortest(
   words: Line,
   goals: Line,
   parking: Parking,
+  pruning: Pruning,
   limit: Int,
   effort: Effort,
 ) -> List<Mutter>? {
@@ -92,7 +103,15 @@ fn shortest(
 
   claim if succeeds and result is none { leads_nowhere(words, goals, parking, limit) }
 
-  var search = Search { words, wishes: words.map(word => wishes.of(word)), parking, effort, goals }
+  var search = Search {
+    words,
+    wishes: words.map(word => wishes.of(word)),
+    parking,
+    pruning,
+    effort,
+    goals,
+  }
+
   proof a_word_needs_a_wish(words, search.wishes)
   if search.wishes.any(choices => choices.is_empty()) { return none }
 
@@ -127,6 +146,7 @@ type Search {
   words: Line,
   wishes: List<List<Wish>>,
   parking: Parking = :first_unused,
+  pruning: Pruning = :by_links_and_orders,
   effort: Effort,
   goals: List<Word> = [],
   links: Links = Links(),
@@ -152,6 +172,7 @@ fn Search.choose_goals(edit self, length: Int) -> List<Mutter>? {
     return @reach_goals(copy @words, length)
   }
 
+  if @has_no_order(copy @words) { return none }
   links_before = @links.count()
   @effort.spend(@wishes[place].size)
   for choice in 0..@wishes[place].size {
@@ -201,6 +222,7 @@ fn Search.reach_goals(edit self, line: Line, left: Int) -> List<Mutter>? {
   links = try links_to(line, @goals)
   if links.count() == 0 { return some([]) }
   if links.count() > left or @dead_ends.has((copy line, left)) { return none }
+  if @has_no_order(line) { return none }
 
   mutters = worth_trying(line, @goals, @parking)
   for tried, mutter in mutters {
@@ -223,6 +245,12 @@ fn Search.reach_goals(edit self, line: Line, left: Int) -> List<Mutter>? {
 
   @dead_ends.add((copy line, left))
   none
+}
+
+fn Search.has_no_order(edit self, line: Line) -> Bool {
+  if @pruning == :by_links { return false }
+  @effort.spend(effort_of_trying_orders)
+  not has_an_order(line, @goals)
 }
 
 // Returns none if some word can no longer become its goal.

@@ -19,11 +19,6 @@ spec fn has_every_wish(words: [Word], choices: [List<Wish>]) -> Bool {
   }
 }
 
-// The plan takes the first few words to the goals that have been chosen for them.
-spec fn meets(plan: [Mutter], words: [Word], goals: [Word]) -> Bool {
-  goals.size <= words.size and every place, goal in goals { fate(words[place], plan) == goal }
-}
-
 spec fn are_forced(pairs: [Mutter], words: [Word], goals: [Word]) -> Bool {
   every plan: List<Mutter> {
     if meets(plan, words, goals) { joins_all(plan, pairs) }
