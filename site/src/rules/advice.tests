@@ -3,9 +3,10 @@ import ./fortnight { chapters }
 import ./gentle { is_gentle }
 import ./line { waiting }
 import ./night { Night }
+import ./own
 import ./plain_search
 import ./wishes
-import ./words { alphabet }
+import ./words { alphabet, spell, spell_all }
 
 fn blundered(number: Int, blunders: Int) -> Game {
   var game = Game(chapters[number].night()), rng = random.stream(blunders, number)
@@ -121,4 +122,13 @@ test "with pins, the cat says what the plain search would, and following it ends
 
     expect game.stage() == :cleared and whole.all((place, pin) => game.line[place] == pin)
   }
+}
+
+test "the cat sees in seconds that there's no way to POOLS" {
+  set_time_limit(120s)
+  night = own.night_of(spell_all("WORLD COUGH WORRY COVID")) else panic("it's a night")
+  var pins = Pins()
+  pins.press(0, spell("POOLS"))
+  expect advise_with(pins, Game(night), effort: :at_most(20_000_000))
+    == :no_way_to([spell("POOLS")])
 }

@@ -32,3 +32,17 @@ test "a night may take nine mutters" {
   set_time_limit(120s)
   expect let_in("qjx zvk wfh ucq")?.par() == 9
 }
+
+// The page gets through this in a few seconds.
+const seconds: Effort = :at_most(20_000_000)
+
+test "words that share their letters are let in or refused in seconds" {
+  set_time_limit(120s)
+  (text, allowed) = each(
+    ("liars alert dates alter", some(10)),
+    ("waste stare alert steal", some(9)),
+    ("later races alarm steal", none),
+  )
+
+  expect night_of(worries_in(text), effort: seconds)?.allowed() == allowed
+}
