@@ -1,4 +1,8 @@
+import random
+import ./advice { advise_with }
+import ./game { Game }
 import ./helpers { shown }
+import ./pins { Pins }
 
 fn let_in(text: Str) -> Night? { night_of(worries_in(text)) }
 
@@ -45,4 +49,27 @@ test "words that share their letters are let in or refused in seconds" {
   )
 
   expect night_of(worries_in(text), effort: seconds)?.allowed() == allowed
+}
+
+const alike = words.spell_all("""
+  ALARM ALERT ALTER DATES LATER LEAKS LEASE LIARS RACES RATES SALES SCARE STALE STARE STEAL TEARS
+  TRIAL WASTE
+  """)
+
+test "any four words that share their letters are answered in seconds" {
+  set_time_limit(120s)
+  var rng = random.new(each(0..20))
+  if night_of(rng.sample(alike, 4), effort: seconds) is some(night) { expect night.par() <= 9 }
+}
+
+test "on such a night, the cat answers in seconds, whatever is pinned" {
+  set_time_limit(120s)
+  night =
+    night_of(worries_in("waste stare alert steal"), effort: seconds) else panic("it's a night")
+  var rng = random.new(each(0..8)), pins = Pins()
+  for place in rng.sample([0, 1, 2, 3], Size(rng.between(1, 2))) {
+    pins.press(place, wishes.of(night.worries[place])[rng.below(20)].word)
+  }
+
+  expect advise_with(pins, Game(night), effort: seconds) is not :go_back(_)
 }
