@@ -88,7 +88,7 @@ test "neither asking again nor opening a dialog puts off the cat's answer" {
 
 test "leaving for a link that's still being checked drops the cat's question" {
   set_time_limit(120s)
-  tab = open_tab("/?night=CRACK-COUGH-LOST")
+  tab = open_tab("/?night=PAIN-PRICE-VISA-FLU")
   tab.click("Nights")
   tab.type("Your worries", "rent flu email news")
   tab.press("enter")

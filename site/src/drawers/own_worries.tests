@@ -62,13 +62,22 @@ fn expect_deep_sleep(tab: BrowserTab, mutters: Str, words: Str) {
   expect tab.is_visible("A deep sleep") and text_of(tab, ".figment") == words
 }
 
-test "worries that take a long search are let in" {
+test "worries that take eight mutters are let in" {
   set_time_limit(120s)
   tab = open_tab("/")
   let_in(tab, "crack cough lost")
   wait(1s)
   expect waiting(tab) == "CRACK COUGH LOST" and text_of(tab, ".count") == "9 mutters left"
   expect_deep_sleep(tab, "ch hs ky lb ro un sa ap", "POPPY | SONGS | BOAT")
+}
+
+test "words that share most of their letters are let in" {
+  set_time_limit(5m)
+  tab = open_tab("/")
+  let_in(tab, "liars alert dates alter")
+  wait(1s)
+  expect text_of(tab, ".count") == "10 mutters left"
+  expect_deep_sleep(tab, "dc ie lp tk as ea pt rw kr", "PEARS | SPARK | CAKES | STRAW")
 }
 
 test "a link that takes a long search opens its night" {
@@ -131,7 +140,7 @@ fn depart(tab: BrowserTab, departure: Departure) {
 
 test "however the player walks away from the form, it's as if they had never asked" {
   set_time_limit(120s)
-  (worries, departure) = (each("crack cough lost", "cough kids fever work"), each(Departure.all))
+  (worries, departure) = (each("pain price visa flu", "cough kids fever work"), each(Departure.all))
   (asker, other) = (open_tab("/"), open_tab("/"))
   let_in(asker, worries)
   expect text_of(asker, "form p") == "Thinking about those…"
@@ -158,8 +167,9 @@ test "the room shows no night while a link is checked, and none can be played un
 
 test "going to another night drops a link's question" {
   set_time_limit(120s)
-  tab = open_tab("/?night={each("CRACK-COUGH-LOST", "COUGH-KIDS-FEVER-WORK")}")
+  tab = open_tab("/?night={each("PAIN-PRICE-VISA-FLU", "COUGH-KIDS-FEVER-WORK")}")
   (number, worries) = each((1, "BILLS DEBT DRIP"), (2, "LATE TASK"))
+  expect text_of(tab, "main h2") == "Thinking…"
   tab.click("Nights")
   tab.click(css("a[href='?night={number}']"))
   expect waiting(tab) == worries
@@ -169,12 +179,12 @@ test "going to another night drops a link's question" {
 
 test "Back to a hard link hides the dream in hand until the link's night opens" {
   set_time_limit(120s)
-  tab = open_tab("/?night=CRACK-COUGH-LOST")
+  tab = open_tab("/?night=PAIN-PRICE-VISA-FLU")
   tab.click("Nights")
   tab.click(css("a[href='?night=2']"))
   expect_deep_sleep(tab, "tk ke", "LAKE | EASE")
   tab.back()
   expect text_of(tab, "main h2") == "Thinking…"
   wait(1s)
-  expect waiting(tab) == "CRACK COUGH LOST"
+  expect waiting(tab) == "PAIN PRICE VISA FLU"
 }

@@ -120,6 +120,9 @@ test "pins that clash are answered at once, and so are those that one order of l
   expect count(tab) == "Your pins take 2 mutters."
   pin(tab, "WORLD", "POOLS")
   expect count(tab) == too_many
+  tab.click("Ask the cat")
+  wait(1s)
+  expect text_of(tab, ".narration") == "The cat sees no way to POOLS from here. Try another pin."
 
   // FIELD can leave before POPPY's letters are joined.
   pin(tab, "WORLD", "FIELD")

@@ -1,16 +1,18 @@
 // Rules goals out by the order in which their words would have to leave.
 //
 // Words that are waiting all hear the same mutters. So when one leaves as its goal, that says what
-// has become of its letters in the others too.
+// has become of its letters in the others too. If FEAR leaves as DEER, its E and A are one letter
+// for good. And FLU is then DLU, so ELM needs a mutter from D as well as the one from F.
 import ./plans { meets }
 import ./wishes { can_become }
-import ./words { Mutter, Word, alphabet }
+import ./words { Letter, Mutter, Word, alphabet }
 
-// Returns false only if the first few words can't all reach these goals, in any order.
-pub fn has_an_order(line: [Word], goals: [Word]) -> Bool {
+// Returns false only if the first few words can't all reach these goals with the mutters that are
+// left, in any order.
+pub fn has_an_order(line: [Word], goals: [Word], left: Int) -> Bool {
   require goals.size <= line.size
   claim every plan: List<Mutter> {
-    if meets(plan, line, goals) { result }
+    if meets(plan, line, goals) and plan.size <= left { result }
   }
 
   var places: List<Int> = []
@@ -20,37 +22,64 @@ pub fn has_an_order(line: [Word], goals: [Word]) -> Bool {
     if line[place] != goal { places.push(place) }
   }
 
-  Trail {}.can_go_on(line, goals, places)
+  at_first.can_go_on(line, goals, places, left)
 }
 
 // What the words that have left so far tell of each letter, from A to Z.
 type Trail {
   // Letters that have been joined have the same entry.
-  groups: Word = alphabet,
+  groups: Word,
+  // What it was last seen as, or none if a mutter that may have changed it has been counted since.
+  last_seen: List<Letter?>,
 }
+  claim @groups.size == 26 and @last_seen.size == 26
+
+const at_first = Trail { groups: alphabet, last_seen: alphabet.map(letter => some(letter)) }
 
 // Tries each of the words in these places as the next to leave.
-fn Trail.can_go_on(self, line: [Word], goals: [Word], places: [Int]) -> Bool {
+fn Trail.can_go_on(self, line: [Word], goals: [Word], places: [Int], left: Int) -> Bool {
   for place in places {
     (word, goal) = (line[place], goals[place])
 
     // Letters that have been joined never part, so it's no use trying this word later either.
-    if not can_become(word.map(letter => @groups[letter - 'A']), goal) { return false }
+    if not @keeps_apart(word, goal) { return false }
+
+    moves = @moves(word, goal)
     others = places.filter(other => other != place)
-    if others.is_empty() or @after(word, goal).can_go_on(line, goals, others) { return true }
+    if moves.size > left { continue }
+    if others.is_empty() { return true }
+    if @after(word, goal, moves).can_go_on(line, goals, others, left - moves.size) { return true }
   }
 
   places.is_empty()
 }
 
-fn Trail.after(self, word: Word, goal: Word) -> Trail {
-  var groups = @groups
+fn Trail.keeps_apart(self, word: Word, goal: Word) -> Bool {
+  can_become(word.map(letter => @groups[letter - 'A']), goal)
+}
+
+// For the word to leave, each of these letters needs a mutter from it that hasn't been counted yet.
+fn Trail.moves(self, word: Word, goal: Word) -> List<Letter> {
+  var moves: List<Letter> = []
   for i, letter in word {
+    seen = @last_seen[letter - 'A'] else continue
+    if seen != goal[i] and not moves.has(seen) { moves.push(seen) }
+  }
+
+  moves
+}
+
+fn Trail.after(self, word: Word, goal: Word, moves: [Letter]) -> Trail {
+  var groups = @groups
+  var last_seen =
+    @last_seen.map(seen => if seen is some(letter) and moves.has(letter) { none } else { seen })
+  for i, letter in word {
+    last_seen[letter - 'A'] = goal[i]
     for j in 0..i {
       if goal[i] != goal[j] { continue }
       groups = Mutter { from: groups[letter - 'A'], to: groups[word[j] - 'A'] }.change(groups)
     }
   }
 
-  Trail { groups }
+  Trail { groups, last_seen }
 }

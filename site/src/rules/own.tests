@@ -29,7 +29,7 @@ test "a line that can't be cleared in nine mutters is refused" {
 test "a line that's too hard to check at once is neither let in nor refused" {
   set_time_limit(120s)
   worries = worries_in("qwxzv vzxwq xqvwz zvqxw")
-  expect night_of(worries, effort: :at_most(3_000_000)) fails solver.GaveUp {}
+  expect night_of(worries, effort: :at_most(500_000)) fails solver.GaveUp {}
 }
 
 test "a night may take nine mutters" {

@@ -172,7 +172,7 @@ fn Search.choose_goals(edit self, length: Int) -> List<Mutter>? {
     return @reach_goals(copy @words, length)
   }
 
-  if @has_no_order(copy @words) { return none }
+  if @has_no_order(copy @words, length) { return none }
   links_before = @links.count()
   @effort.spend(@wishes[place].size)
   for choice in 0..@wishes[place].size {
@@ -222,7 +222,7 @@ fn Search.reach_goals(edit self, line: Line, left: Int) -> List<Mutter>? {
   links = try links_to(line, @goals)
   if links.count() == 0 { return some([]) }
   if links.count() > left or @dead_ends.has((copy line, left)) { return none }
-  if @has_no_order(line) { return none }
+  if @has_no_order(line, left) { return none }
 
   mutters = worth_trying(line, @goals, @parking)
   for tried, mutter in mutters {
@@ -247,10 +247,10 @@ fn Search.reach_goals(edit self, line: Line, left: Int) -> List<Mutter>? {
   none
 }
 
-fn Search.has_no_order(edit self, line: Line) -> Bool {
+fn Search.has_no_order(edit self, line: Line, left: Int) -> Bool {
   if @pruning == :by_links { return false }
   @effort.spend(effort_of_trying_orders)
-  not has_an_order(line, @goals)
+  not has_an_order(line, @goals, left)
 }
 
 // Returns none if some word can no longer become its goal.
