@@ -3,9 +3,12 @@
 // Words that are waiting all hear the same mutters. So when one leaves as its goal, that says what
 // has become of its letters in the others too. If FEAR leaves as DEER, its E and A are one letter
 // for good. And FLU is then DLU, so ELM needs a mutter from D as well as the one from F.
-import ./plans { meets }
+import ./gentle { is_gentle }
+import ./plans { fate, heard, meets }
 import ./wishes { can_become }
 import ./words { Letter, Mutter, Word, alphabet }
+
+part orders_proofs
 
 // Returns false only if the first few words can't all reach these goals with the mutters that are
 // left, in any order.
@@ -22,6 +25,7 @@ pub fn has_an_order(line: [Word], goals: [Word], left: Int) -> Bool {
     if line[place] != goal { places.push(place) }
   }
 
+  proof any_plan_fits_at_first(line, goals, places, left)
   at_first.can_go_on(line, goals, places, left)
 }
 
@@ -38,7 +42,19 @@ const at_first = Trail { groups: alphabet, last_seen: alphabet.map(letter => som
 
 // Tries each of the words in these places as the next to leave.
 fn Trail.can_go_on(self, line: [Word], goals: [Word], places: [Int], left: Int) -> Bool {
-  for place in places {
+  claim if @has_a_way(line, goals, places, left) { result }
+
+  prove every point: Progress {
+    if @fits(point, line, goals, places, left) and not places.is_empty() {
+      any place in places { @lets_leave(place, line, goals, places, left) }
+    }
+  } by {
+    some_word_leaves_next(self, point, line, goals, places, left)
+  }
+
+  for tried, place in places {
+    invariant every other in places[..tried] { not @lets_leave(other, line, goals, places, left) }
+
     (word, goal) = (line[place], goals[place])
 
     // Letters that have been joined never part, so it's no use trying this word later either.
@@ -46,6 +62,7 @@ fn Trail.can_go_on(self, line: [Word], goals: [Word], places: [Int], left: Int) 
 
     moves = @moves(word, goal)
     others = places.filter(other => other != place)
+    proof each_move_was_said(self, moves, word, goal)
     if moves.size > left { continue }
     if others.is_empty() { return true }
     if @after(word, goal, moves).can_go_on(line, goals, others, left - moves.size) { return true }
@@ -55,11 +72,19 @@ fn Trail.can_go_on(self, line: [Word], goals: [Word], places: [Int], left: Int) 
 }
 
 fn Trail.keeps_apart(self, word: Word, goal: Word) -> Bool {
+  claim every point: Progress {
+    if @is_true_at(point) and arrives(point.now, point.rest, word, goal) { result }
+  } by {
+    joined_letters_never_part(point.now, point.rest, word, goal)
+  }
+
   can_become(word.map(letter => @groups[letter - 'A']), goal)
 }
 
 // For the word to leave, each of these letters needs a mutter from it that hasn't been counted yet.
 fn Trail.moves(self, word: Word, goal: Word) -> List<Letter> {
+  claim @are_moves(result, word, goal)
+
   var moves: List<Letter> = []
   for i, letter in word {
     seen = @last_seen[letter - 'A'] else continue
@@ -70,6 +95,12 @@ fn Trail.moves(self, word: Word, goal: Word) -> List<Letter> {
 }
 
 fn Trail.after(self, word: Word, goal: Word, moves: [Letter]) -> Trail {
+  claim every point: Progress {
+    if @is_true_at(point) and spells(point.now, word, goal) {
+      result.is_true_at(point.counting(moves))
+    }
+  }
+
   var groups = @groups
   var last_seen =
     @last_seen.map(seen => if seen is some(letter) and moves.has(letter) { none } else { seen })
