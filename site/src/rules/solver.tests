@@ -119,3 +119,12 @@ test "it agrees with the plain search when the first few words have goals" {
   found = if solve_for(line, goals, 6) is :found(plan) { some(plan.size) } else { none }
   expect found == plain_search.fewest(line, 6, pins: pins)
 }
+
+test "a long search holds no more than 25,000 dead ends, and still finds the fewest" {
+  set_time_limit(5m)
+  (line, goals) = (spell_all("CRASH LEAKS"), spell_all("BREAD HARES"))
+  var search = Search { words: [], wishes: [], parking: :anywhere, effort: :until_it_knows, goals }
+  expect search.reach_goals(line, 9) is none
+  expect search.reach_goals(line, 10)?.size == 10
+  expect search.dead_ends.size <= 25_000
+}
