@@ -28,7 +28,13 @@ const effort_of_a_mutter = 40
 const effort_of_trying_orders = 40
 
 // What rules goals out. It changes the effort that an answer takes, and never the answer.
-pub type Pruning = by_links | by_links_and_orders
+//
+// A dead end takes several kilobytes of a tab's memory, counting the browser's own slack, and three
+// searches can run at once. The dealer's effort runs out before it can meet 75,000.
+pub table Pruning     | most_dead_ends: Int {
+  by_links            | 75_000
+  by_links_and_orders | 25_000
+}
 
 // Running out of effort is a failure and not an answer, so that it can't pass for "impossible".
 pub data GaveUp {}
@@ -153,6 +159,8 @@ type Search {
   // The lines from which the present goals were out of reach, with so many mutters left.
   dead_ends: Set<(Line, Int)> = Set(),
 }
+  // Nothing else here grows as a search goes on.
+  claim @dead_ends.size <= @pruning.most_dead_ends
 
 fn Search.choose_goals(edit self, length: Int) -> List<Mutter>? {
   proved require has_every_wish(@words, @wishes) and @goals.size <= @words.size
