@@ -251,6 +251,8 @@ fn Search.reach_goals(edit self, line: Line, left: Int) -> List<Mutter>? {
     if @reach_goals(after(line, mutter), left - 1) is some(rest) { return [mutter] + rest }
   }
 
+  // Forgetting them only costs time.
+  if @dead_ends.size >= @pruning.most_dead_ends { @dead_ends = Set() }
   @dead_ends.add((copy line, left))
   none
 }
