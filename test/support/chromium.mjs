@@ -46,11 +46,11 @@ class Tab {
   }
 
   // `prepare` runs in the page before any of the site's code does, on this visit alone.
-  async visit(address, prepare = () => {}) {
+  async visit(address, prepare = () => {}, awaited = ".count") {
     const script = await this.send("Page.addScriptToEvaluateOnNewDocument", { source: `(${prepare})()` });
     await this.run(() => document.body.replaceChildren());
     await this.send("Page.navigate", { url: this.origin + address });
-    await this.expect(".count", /mutters left/);
+    await this.expect(awaited, /./);
     await this.send("Page.removeScriptToEvaluateOnNewDocument", script);
   }
 
@@ -109,7 +109,7 @@ async function count_records() {
   return count;
 }
 
-// Runs each test in a fresh browser.
+// Gives each test two tabs of a fresh browser.
 export async function run_tests(tests) {
   const server = createServer(serve);
   await new Promise((resolve) => server.listen(0, "127.0.0.1", resolve));
@@ -122,14 +122,17 @@ export async function run_tests(tests) {
   const exit = new Promise((resolve) => chromium.on("exit", resolve));
   const send = connect(chromium);
 
+  async function open_tab(context) {
+    const target = await send("Target.createTarget", { url: "about:blank", newWindow: true, ...context });
+    const { sessionId } = await send("Target.attachToTarget", { ...target, flatten: true });
+    await send("Page.enable", {}, sessionId);
+    return new Tab((method, params) => send(method, params, sessionId), `http://127.0.0.1:${server.address().port}`);
+  }
+
   for (const [title, test] of Object.entries(tests)) {
     const context = await send("Target.createBrowserContext");
-    const target = await send("Target.createTarget", { url: "about:blank", ...context });
-    const { sessionId } = await send("Target.attachToTarget", { ...target, flatten: true });
-    const tab = new Tab((method, params) => send(method, params, sessionId), `http://127.0.0.1:${server.address().port}`);
     try {
-      await tab.send("Page.enable");
-      await test(tab);
+      await test(await open_tab(context), await open_tab(context));
     } catch (error) {
       console.error(`failed: ${title}\n  ${error.message}`);
       process.exitCode = 1;
