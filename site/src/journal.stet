@@ -2,6 +2,7 @@
 import json { Json }
 import page
 import storage
+import widgets/toasts
 import ./rules/diary { Diary, Entry }
 import ./rules/dream { Dream }
 import ./rules/fortnight { Chapter, chapters }
@@ -19,6 +20,18 @@ live wins = storage.records<Win>("worries-at-the-bedside.wins")
 live old_diary = storage.slot("worries-at-the-bedside.diary", Diary {})
 
 pub live is_loading = @wins.is_loading
+
+// There's one of these while the browser won't open the records, so that dreams may be missing.
+pub live refusal: Text? = if @wins.is_unavailable {
+  "This browser won't let the page read your dreams just now."
+} else {
+  none
+}
+
+task tell_of_a_refusal {
+  await until not @is_loading
+  if @refusal is some(notice) { toasts.show(notice) }
+}
 
 pub live dreams = @old_diary.value.including(entries_in_order()).dreams()
 

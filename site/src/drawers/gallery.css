@@ -18,3 +18,5 @@ figcaption {
 }
 
 .none-yet { display: grid; justify-items: center; gap: 1.2rem; padding: 2rem 0; text-align: center }
+
+p.unread { padding: .7rem 1rem; border-radius: var(--radius); background: #ffb9c21f; color: var(--rose) }

@@ -18,7 +18,10 @@ pub view Gallery() {
     Window.focus("dream-count")
   }
 
+  if journal.refusal is some(notice) { <p class="unread">{notice}</p> }
   if journal.dreams.is_empty() {
+    // Dreams that haven't been read may still be there.
+    if journal.is_loading or journal.refusal is not none { return }
     <div class="none-yet">
       <Picture motif={:pillow} width="110"/>
       <p>"No dreams yet. Empty the room, and the first will be kept here."</p>
