@@ -361,3 +361,37 @@ test "a new word that has left hears no more mutters when its dream is read back
   tab.click("Dreams")
   expect text_of(tab, ".gallery .figment") == "QUILT | LAKE"
 }
+
+const damage_notice = "Some of your saved dreams can't be read."
+
+// What Dreams says above its pictures, on a new visit.
+fn top_of_dreams(tab: BrowserTab) -> Text {
+  tab.reload()
+  expect tab.count(css(".toast")) == 0
+  tab.click("Dreams")
+  text_of(tab, "dialog .contents p")
+}
+
+const guilt = `{"worries":[[71,85,73,76,84]],"solution":[{"from":71,"to":81}],"mutters":[{"from":71,"to":81}],"edition":"second"}`
+const guilt_key = "worries-at-the-bedside.wins/guilt"
+
+test "Dreams says that a save is damaged, until it's put back" {
+  tab = open_tab("/")
+  say(tab, "bh dt hn ie pe")
+  saved = `{"number":1,"entry":` + guilt + `}`
+  damaged = each(saved.replace(`81}],"edition`, `88}],"edition`), saved.replace(`"entry":{`, "?"))
+  tab.store_file(guilt_key, damaged.bytes)
+  expect top_of_dreams(tab) == "{damage_notice} | 1 dream so far, 0 from a deep sleep."
+  expect tab.stored_file(guilt_key)?.text() == damaged
+
+  tab.store_file(guilt_key, saved.bytes)
+  expect top_of_dreams(tab) == "2 dreams so far, 1 from a deep sleep."
+}
+
+test "Dreams says that an old diary is damaged, and not that there are no dreams" {
+  tab = open_tab("/")
+  expect top_of_dreams(tab) == "No dreams yet. Empty the room, and the first will be kept here."
+  tab.store(:local, "worries-at-the-bedside.diary", "not a diary")
+  expect top_of_dreams(tab) == damage_notice
+  expect tab.stored(:local, "worries-at-the-bedside.diary") == "not a diary"
+}
