@@ -395,3 +395,66 @@ test "Dreams says that an old diary is damaged, and not that there are no dreams
   expect top_of_dreams(tab) == damage_notice
   expect tab.stored(:local, "worries-at-the-bedside.diary") == "not a diary"
 }
+
+// What can befall one byte of a save.
+type Slip = overwritten | nudged | not_text | dropped | cut_off
+
+fn slipped(saved: [u8], at: Int, slip: Slip) -> List<u8> {
+  match slip {
+    :overwritten => saved[..at] + ['x'] + saved[at + 1..]
+    :nudged => saved[..at] + [saved[at] ^ 1] + saved[at + 1..]
+    :not_text => saved[..at] + [0xff] + saved[at + 1..]
+    :dropped => saved[..at] + saved[at + 1..]
+    :cut_off => saved[..at]
+  }
+}
+
+test "whichever byte of a save is damaged, Dreams has its dream or says that it can't be read" {
+  set_time_limit(5m)
+  (keeping, slip) = (each(Keeping.all), each(Slip.all))
+  saved = match keeping {
+    :as_a_record => `{"number":0,"entry":` + guilt + `}`
+    :in_the_old_diary => `{"entries":[` + guilt + `]}`
+  }
+
+  tab = open_tab("/")
+  tab.click("Dreams")
+  for at in 0..saved.size {
+    damaged = slipped(saved.bytes, at, slip)
+    match keeping {
+      :as_a_record => tab.store_file(guilt_key, damaged)
+      :in_the_old_diary => tab.store(:local, "worries-at-the-bedside.diary", damaged.utf8_lossy())
+    }
+
+    shown = text_of(tab, "dialog .contents p, .gallery .figment")
+    expect shown == damage_notice or shown == "1 dream so far, 1 from a deep sleep. | QUILT"
+  }
+}
+
+test "an entry that isn't a win is owned up to, beside others of the same worries" {
+  tab = open_tab("/?night=GUILT")
+  entries = [guilt, guilt.replace(`81}],"edition`, `88}],"edition`)]
+  in_order = each(entries.join(","), entries.reversed().join(","))
+  tab.store(:local, "worries-at-the-bedside.diary", `{"entries":[` + in_order + `]}`)
+  say(tab, "gq")
+  expect top_of_dreams(tab) == "{damage_notice} | 1 dream so far, 1 from a deep sleep."
+}
+
+test "a damaged diary that the first version set aside is owned up to" {
+  tab = open_tab("/")
+  tab.store(:local, "worries-at-the-bedside.diary", `{"entries":[` + guilt + `]}`)
+  expect top_of_dreams(tab) == "1 dream so far, 1 from a deep sleep."
+  tab.store(:local, "worries-at-the-bedside.diary.unread", "not a diary")
+  expect top_of_dreams(tab) == "{damage_notice} | 1 dream so far, 1 from a deep sleep."
+}
+
+test "neither an empty diary nor a dream that was earned twice is damage" {
+  tab = open_tab("/?night=2")
+  tab.store(:local, "worries-at-the-bedside.diary", `{"entries":[]}`)
+  expect top_of_dreams(tab).starts_with("No dreams yet.")
+  tab.click("Close")
+  say(tab, "tx xk ke")
+  tab.click("Start over")
+  say(tab, "tk ke")
+  expect top_of_dreams(tab) == "1 dream so far, 1 from a deep sleep."
+}
