@@ -17,7 +17,10 @@ Win is Json
 live wins = storage.records<Win>("worries-at-the-bedside.wins")
 
 // Earlier versions of the page kept the whole diary here. It's only read.
-live old_diary = storage.slot("worries-at-the-bedside.diary", Diary {})
+live old_diary = storage.slot("worries-at-the-bedside.diary", Diary {}, from_text: Diary.read)
+
+// When those versions couldn't read that diary, they moved it here at their next save.
+var has_diary_set_aside = Storage.get(:local, "worries-at-the-bedside.diary.unread") is not none
 
 pub live is_loading = @wins.is_loading
 
@@ -33,7 +36,14 @@ task tell_of_a_refusal {
   if @refusal is some(notice) { toasts.show(notice) }
 }
 
-pub live dreams = @old_diary.value.including(entries_in_order()).dreams()
+live diary = @old_diary.value.including(entries_in_order())
+
+pub live dreams = @diary.dreams()
+
+pub live has_damage = not @wins.unreadable.is_empty()
+  or @old_diary.is_unreadable
+  or @has_diary_set_aside
+  or @diary.has_damage()
 
 fn entries_in_order() -> List<Entry> {
   @wins.all.values().sorted_by(win => win.number).map(win => win.entry)

@@ -19,9 +19,12 @@ pub view Gallery() {
   }
 
   if journal.refusal is some(notice) { <p class="unread">{notice}</p> }
+  if journal.has_damage {
+    <p class="unread">"Some of your saved dreams can't be read."</p>
+  }
   if journal.dreams.is_empty() {
     // Dreams that haven't been read may still be there.
-    if journal.is_loading or journal.refusal is not none { return }
+    if journal.is_loading or journal.refusal is not none or journal.has_damage { return }
     <div class="none-yet">
       <Picture motif={:pillow} width="110"/>
       <p>"No dreams yet. Empty the room, and the first will be kept here."</p>

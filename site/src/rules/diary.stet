@@ -24,6 +24,12 @@ Entry is Json
 pub data Diary { entries: List<Entry> = [] }
 Diary is Json
 
+// JSON's reader skips a name that it doesn't know, so a damaged "entries" would pass for no
+// entries.
+pub fn Diary.read(text: Str) -> Diary? {
+  if text.contains(`"entries"`) { json.try_decode<Diary>(text) } else { none }
+}
+
 pub fn Entry.of(game: Game) -> Entry {
   // What's written down gives back the very dream that was earned.
   claim result.dream() == Dream.earned_by(game)
@@ -99,6 +105,15 @@ pub fn Diary.dreams(self) -> List<Dream> {
   @entries.filter_map(entry => entry.dream())
 }
 
+pub fn Diary.has_damage(self) -> Bool {
+  claim result == any entry in @entries { not entry.is_a_win() }
+
+  // Unless it says so, no entry is missing from the dreams.
+  claim result or every entry in @entries { entry.dream() is some(dream) and @dreams().has(dream) }
+
+  @entries.any(entry => entry.dream() is none)
+}
+
 spec fn is_same_dream(a: Entry, b: Entry) -> Bool {
   a.worries == b.worries and a.dream()?.figments == b.dream()?.figments
 }
@@ -158,6 +173,9 @@ pub fn Diary.including(self, entries: [Entry]) -> Diary {
   }
 
   claim every kept in result.entries { @entries.has(kept) or entries.has(kept) }
+
+  // Gathering the entries neither hides damage nor makes it up.
+  claim result.has_damage() == (@has_damage() or any entry in entries { not entry.is_a_win() })
 
   var diary = copy self
   for entry in entries { diary.record(entry) }
