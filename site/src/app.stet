@@ -2,8 +2,9 @@ import site
 import widgets/toasts
 import ./drawers/menu { Menu }
 import ./dreams/asleep { Asleep }
-import ./journal
+import ./journal { BrowserStorage }
 import ./keys
+import ./lasting_storage { LastingStorage }
 import ./music_box
 import ./play
 import ./quilt/quilt { Controls }
@@ -14,7 +15,13 @@ import ./room/room { EmptyRoom, Room }
 const config = site.Config { base: "./" }
 
 // A browser can lose a text that it has just stored, so dreams only ever go in its files.
-claim never uses Storage.set except [Storage.set_file, music_box.SoundSwitch]
+claim never uses Storage.set except [
+  Storage.set_file,
+  music_box.SoundSwitch,
+  journal.BrowserStorage.ask,
+]
+
+with LastingStorage = BrowserStorage {}
 
 view Page() {
   <div class="page dark" on.keydown={keys.press(event)}>

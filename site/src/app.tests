@@ -1,7 +1,8 @@
 import test_tabs { css, open_tab }
+import ./lasting_storage { FakeLastingStorage }
 import ./player { say, text_of, waiting }
 
-with test_tabs
+with test_tabs, LastingStorage = FakeLastingStorage {}
 
 test "BILLS, DEBT and a DRIP are waiting" {
   tab = open_tab("/")

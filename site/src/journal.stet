@@ -1,8 +1,10 @@
 // The dreams that this browser remembers.
+import browser
 import json { Json }
 import page
 import storage
 import widgets/toasts
+import ./lasting_storage { LastingStorage }
 import ./rules/diary { Diary, Entry }
 import ./rules/dream { Dream }
 import ./rules/fortnight { Chapter, chapters }
@@ -51,6 +53,23 @@ fn entries_in_order() -> List<Entry> {
 
 pub fn record(game: Game) {
   @wins.set(page.uuid(), Win { number: @wins.all.size, entry: Entry.of(game) })
+  lasting_storage.ask_once_a_visit()
+}
+
+pub data BrowserStorage {}
+
+pub BrowserStorage is LastingStorage {
+  // The compiler takes any call of the browser's storage for a write, so app.stet lets this off.
+  fn ask(self) -> LastingStorage.ask {
+    claim Storage.set never called
+      and Storage.set_if_unchanged never called
+      and Storage.set_file never called
+
+    // Whatever the browser answers, or if it can't be asked, the page goes on the same.
+    manager = navigator.storage catch _ { return :ok }
+    _ = await manager.persist() catch _ { false }
+    :ok
+  }
 }
 
 // Any file may call these two, so they say that they can't write.

@@ -1,8 +1,9 @@
 import random
 import test_tabs { BrowserTab, css, open_blank_tab, open_tab, wait }
+import ./lasting_storage { FakeLastingStorage }
 import ./player { say, text_of, waiting }
 
-with test_tabs
+with test_tabs, LastingStorage = FakeLastingStorage {}
 
 // An entry as the first version of the page saved it, in which a first letter became an H.
 fn saved_entry(first: u8) -> Text {

@@ -1,7 +1,8 @@
 import test_tabs { BrowserTab, css, open_tab, wait }
+import ./lasting_storage { FakeLastingStorage, LastingStorage }
 import ./player { pin, say, text_of }
 
-with test_tabs
+with test_tabs, LastingStorage = FakeLastingStorage {}
 
 // A game that the cat has to think about. In a test, any thought takes 10 ms.
 fn open_hard_game() -> BrowserTab {

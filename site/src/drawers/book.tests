@@ -1,7 +1,8 @@
 import test_tabs { css, open_tab }
+import ../lasting_storage { FakeLastingStorage, LastingStorage }
 import ../player { say, text_of }
 
-with test_tabs
+with test_tabs, LastingStorage = FakeLastingStorage {}
 
 test "the book has every gentle word, and marks each one dreamed of once" {
   tab = open_tab("/")

@@ -1,8 +1,9 @@
 import random
 import test_tabs { css, open_blank_tab, open_tab, wait }
+import ../lasting_storage { FakeLastingStorage, LastingStorage }
 import ../player { say, text_of, waiting }
 
-with test_tabs
+with test_tabs, LastingStorage = FakeLastingStorage {}
 
 test "choosing a night drops the game and the half-made mutter, and Back returns" {
   tab = open_tab("/")

@@ -1,7 +1,8 @@
 import test_tabs { BrowserTab, css, open_tab, wait }
+import ../lasting_storage { FakeLastingStorage, LastingStorage }
 import ../player { say, text_of, waiting }
 
-with test_tabs
+with test_tabs, LastingStorage = FakeLastingStorage {}
 
 test "your own worries make a night, which can be sent to a friend" {
   tab = open_tab("/")

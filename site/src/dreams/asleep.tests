@@ -1,7 +1,8 @@
 import test_tabs { BrowserTab, css, open_tab }
+import ../lasting_storage { FakeLastingStorage, LastingStorage }
 import ../player { say, text_of, waiting }
 
-with test_tabs
+with test_tabs, LastingStorage = FakeLastingStorage {}
 
 test "the dream is made of what the worries became" {
   tab = open_tab("/")

@@ -1,7 +1,8 @@
 import test_tabs { BrowserTab, open_tab, wait }
+import ../lasting_storage { FakeLastingStorage, LastingStorage }
 import ../player { pin, say, text_of, waiting }
 
-with test_tabs
+with test_tabs, LastingStorage = FakeLastingStorage {}
 
 const too_many = "Your pins can't be reached with the mutters left."
 

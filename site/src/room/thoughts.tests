@@ -1,7 +1,8 @@
 import test_tabs { BrowserTab, css, open_tab }
+import ../lasting_storage { FakeLastingStorage, LastingStorage }
 import ../player { pin, say, text_of }
 
-with test_tabs
+with test_tabs, LastingStorage = FakeLastingStorage {}
 
 fn bubble(tab: BrowserTab, number: Int) -> Text {
   text_of(tab, ".worry:nth-child({number}) .bubble")
