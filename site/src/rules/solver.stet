@@ -4,6 +4,7 @@
 // chooses a gentle goal for each word, keeping only the choices that neither `Links` nor
 // `has_an_order` rules out, and then looks for an order of mutters that reaches those goals.
 import ./chains { joins, joins_a_word_to_its_fate, joins_all, joins_its_own, joins_words }
+import ./dead_ends { DeadEnds }
 import ./gentle { is_gentle }
 import ./line { Line, after, after_all, has_letter, is_clear, needs_at_least, replayed, waiting }
 import ./links { Links }
@@ -28,13 +29,7 @@ const effort_of_a_mutter = 40
 const effort_of_trying_orders = 40
 
 // What rules goals out. It changes the effort that an answer takes, and never the answer.
-//
-// A dead end takes several kilobytes of a tab's memory, counting the browser's own slack, and three
-// searches can run at once. The dealer's effort runs out before it can meet 75,000.
-pub table Pruning     | most_dead_ends: Int {
-  by_links            | 75_000
-  by_links_and_orders | 25_000
-}
+pub type Pruning = by_links | by_links_and_orders
 
 // Running out of effort is a failure and not an answer, so that it can't pass for "impossible".
 pub data GaveUp {}
@@ -156,11 +151,9 @@ type Search {
   effort: Effort,
   goals: List<Word> = [],
   links: Links = Links(),
-  // The lines from which the present goals were out of reach, with so many mutters left.
-  dead_ends: Set<(Line, Int)> = Set(),
+  // These are for the present goals. Nothing else here grows as a search goes on.
+  dead_ends: DeadEnds = DeadEnds(),
 }
-  // Nothing else here grows as a search goes on.
-  claim @dead_ends.size <= @pruning.most_dead_ends
 
 fn Search.choose_goals(edit self, length: Int) -> List<Mutter>? {
   proved require has_every_wish(@words, @wishes) and @goals.size <= @words.size
@@ -175,7 +168,7 @@ fn Search.choose_goals(edit self, length: Int) -> List<Mutter>? {
 
   place = @goals.size
   if place == @words.size {
-    @dead_ends = Set()
+    @dead_ends = DeadEnds()
     proof all_goals_are_chosen(@words, @goals, @parking, length)
     return @reach_goals(copy @words, length)
   }
@@ -229,7 +222,7 @@ fn Search.reach_goals(edit self, line: Line, left: Int) -> List<Mutter>? {
   proof tidy_plans_lead_there(line, @goals, @parking)
   links = try links_to(line, @goals)
   if links.count() == 0 { return some([]) }
-  if links.count() > left or @dead_ends.has((copy line, left)) { return none }
+  if links.count() > left or @dead_ends.has(line, left) { return none }
   if @has_no_order(line, left) { return none }
 
   mutters = worth_trying(line, @goals, @parking)
@@ -251,9 +244,7 @@ fn Search.reach_goals(edit self, line: Line, left: Int) -> List<Mutter>? {
     if @reach_goals(after(line, mutter), left - 1) is some(rest) { return [mutter] + rest }
   }
 
-  // Forgetting them only costs time.
-  if @dead_ends.size >= @pruning.most_dead_ends { @dead_ends = Set() }
-  @dead_ends.add((copy line, left))
+  @dead_ends.add(line, left)
   none
 }
 

@@ -120,11 +120,12 @@ test "it agrees with the plain search when the first few words have goals" {
   expect found == plain_search.fewest(line, 6, pins: pins)
 }
 
-test "a long search holds no more than 25,000 dead ends, and still finds the fewest" {
+test "a long search holds no more dead ends than it has room for, and still finds the fewest" {
   set_time_limit(5m)
   (line, goals) = (spell_all("CRASH LEAKS"), spell_all("BREAD HARES"))
   var search = Search { words: [], wishes: [], parking: :anywhere, effort: :until_it_knows, goals }
+  search.dead_ends = DeadEnds(room: 25_000)
   expect search.reach_goals(line, 9) is none
   expect search.reach_goals(line, 10)?.size == 10
-  expect search.dead_ends.size <= 25_000
+  expect search.dead_ends.size() <= 25_000
 }

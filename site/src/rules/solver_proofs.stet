@@ -42,8 +42,12 @@ spec fn is_out_of_reach(line: Line, goals: [Word], parking: Parking, left: Int) 
   }
 }
 
-spec fn are_dead_ends(ends: Set<(Line, Int)>, goals: [Word], parking: Parking) -> Bool {
-  every end in ends { is_out_of_reach(end.0, goals, parking, end.1) }
+spec fn are_dead_ends(ends: DeadEnds, goals: [Word], parking: Parking) -> Bool {
+  every line: Line {
+    every left: Int {
+      if ends.holds(line, left) { is_out_of_reach(line, goals, parking, left) }
+    }
+  }
 }
 
 proof fn any_plan_joins(word: Word) {
