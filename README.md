@@ -12,10 +12,11 @@ worries. Each has a link to share. A night allows one mutter more than it needs,
 one unsaid earns a deep sleep. Dreams are kept in your browser, but a reload restarts a night. The
 plain address opens at the first night that you haven't cleared, or at tonight's after all fourteen.
 
-    stet run --watch    # serves the page, and needs Node 22.15 or later
-    stet test           # runs the tests, some of them in Chromium
-    stet prove          # proves the claims
-    stet release        # writes the site to site/dist
+    stet run --watch     # serves the page, and needs Node 22.15 or later
+    stet test            # runs the tests, some of them in Chromium
+    stet test --scripts  # also drives the built site in Chromium, with the scripts in test/
+    stet prove           # proves the claims
+    stet release         # writes the site to site/dist
 
 The page is HTML and SVG, written in Stet. Stet's pages are experimental, and this one has only
 been tried in Chromium.
@@ -57,10 +58,21 @@ or "Dream it differently". Choosing the same night again keeps them.
 The cat, the count of the pins, the form and a link to one's own worries all search until they know.
 An easy question is answered at once. Any other goes to a worker, and the page says that it's
 thinking: the cat in the narration, the count with "Counting…", the form under its field, and a link
-in an empty room. Most everyday lines take under a second on a desktop, and a few take 20 seconds.
-**Some nonsense lines take minutes.** The slowest that was tried, QWXZV VZXWQ XQVWZ ZVQXW, took eight.
-With pins, the slowest that were found on a hand-picked night took half a second. On one of those
-20-second lines, a count took 7 seconds, and the cat took two minutes to be sure that there was no way.
+in an empty room. Most questions take under a second. These are the slowest that were found, among
+some 1,800 lines and 40,000 sets of pins, as timed in Chromium on a desktop:
+
+| Question | The slowest found | Seconds |
+|-|-|-|
+| A line of real words | STALE ALERT LIARS MOLD | 8 |
+| A line of nonsense | UTEIN NWUI IWENU TSEWI | 4 |
+| Pins that clash | Any | 0.1 |
+| Pins on a hand-picked night | The cat, with PIES and CLAM for PING and LOCK on night 13 | 0.7 |
+| The cat, with pins on one's own night | COCOA, SWANS and STAR for the first and last two of ALARM ALERT STEAL ACHE | 12 |
+| The count, on one's own night | TALES for both LIARS and ALTER, on LIARS ALERT DATES ALTER | 56 |
+
+Pins clash if, in every order of leaving, one joins letters that a later one needs apart. **Nothing
+limits a search's time,** so a question that wasn't tried may take minutes. Its memory is limited:
+with the count, the cat and the form all kept searching for five minutes, the tab stayed under 600 MB.
 
 Keys and buttons answer meanwhile, and asking again changes nothing. A question that's dropped
 stops, and its answer never shows.
@@ -75,6 +87,18 @@ stops, and its answer never shows.
 If the worker's script can't be fetched, as when the device is offline, the page says that it
 couldn't check, and not that there's no way. A date's night is dealt without a worker, which can
 hold the page up for most of a second.
+
+## Saved dreams
+
+- **If the browser won't open its records,** a toast says so once, as the page opens, and so does the
+  top of Dreams. The game can still be played, and a win that can't be saved warns. The notice stays
+  until the page has read them, which it tries again on a reload, or when another tab saves a win.
+- **If something saved is damaged,** the top of Dreams says so, with no toast. That's a save or an old
+  diary that can't be read, or an entry that doesn't replay as a win. It includes a damaged diary that
+  the first version set aside. The other dreams show as usual, and what's damaged is left as it is.
+- **"No dreams yet."** shows only once the records have been read, and with neither notice.
+- **The page asks for lasting storage** at the first win of each visit, and at no other time. It says
+  nothing of the answer. **A browser that refuses may still erase dreams** when it's short of room.
 
 ## Small screens
 
@@ -94,14 +118,16 @@ words. On its side, a phone has the quilt beside the room. Every hand-picked nig
 - **A dream, once earned, must never change or vanish, in this version or any later one.** Nothing
   that the player does loses or changes one, except to make it deep. A dream is saved as its mutters
   and replayed when it's read, so an edition of the gentle list never changes once it's out.
+- **Dreams never hides that something saved couldn't be read.**
+- **Each date keeps its night.** The dealer passes over a deal that takes too much effort, so it
+  doesn't try the orders of leaving, which make the other searches quicker.
 - **A worry leaves exactly when it spells a gentle word,** old or new.
 - **Every night can be cleared, and allows one mutter more than it needs.**
 
 ## The rules, and what's proved
 
 These are proved of the code in site/src/rules, for every input. What the page shows of them is only
-tested. The proofs say that a search's answer is right, and **not that it comes**: one can take
-minutes, or run the tab out of memory first. REVIEWS.md has a case.
+tested. The proofs say that a search's answer is right, and **not that it comes**: one may take minutes.
 
 - **A mutter changes every matching letter in every waiting word at once,** and no other letter.
 - **A worry leaves exactly when it spells a gentle word,** and no later mutter changes it. The rest
@@ -128,6 +154,10 @@ minutes, or run the tab out of memory first. REVIEWS.md has a case.
 - **A saved dream is replayed with its own edition of the list.** It shows exactly when it's a win by
   that edition, with the worries, the words and the depth that it had then. Each edition's words, nouns
   and pictures are only tested, and so is that a dream from before there were editions has the first.
+- **Damage is found.** The gathered diary is called damaged exactly when one of its entries, or of the
+  wins, doesn't replay as a win. Noticing a save that can't be read at all is only tested.
+- **A search holds at most 75,000 dead ends.** That nothing else in it grows, and how much memory those
+  take, was only measured by hand.
 - **The plan behind a hint clears the room with the mutters that are left.** This is checked on
   every call, by playing it through.
 - **If the cat says to go back, the room can be emptied from there,** and not from here, or from any
@@ -151,6 +181,8 @@ minutes, or run the tab out of memory first. REVIEWS.md has a case.
   that shares only the gentle list, on 100 lines of up to four worries and six mutters. So is the
   cat, after each first mutter of night 1, and after up to five random blunders on each hand-picked
   night. So are the count and the cat with pins, on the hand-picked nights.
+- How long a search takes. Pins that clash, and drawn lines of words that share their letters, have to
+  be answered within a set effort. A script times six such questions in the built page.
 - That the page passes on what the search said, says when it's thinking, and never shows the answer
   to a question that was dropped. Three things were only tried by hand, in Chromium: that the page
   stays responsive, that dropped work stops, and what it says when it can't start a worker.
@@ -159,6 +191,8 @@ minutes, or run the tab out of memory first. REVIEWS.md has a case.
 - That pins change no mutter and no dream, and when they go. A game doesn't hold them.
 - That a date's link gives everyone the same night. Each night of 2027 is pinned, with a few far
   dates, and three links are opened in several time zones and languages.
+- Both notices in Dreams, with each byte of a save damaged in five ways, and with a browser that
+  refuses its records in four. When lasting storage is asked for, and that no answer changes a win.
 - That a worry's list has the nearest words first, and which of their swaps are new.
 - All that the page shows and does: the preview, the counts, the keys, the links, the dream's
   picture and verse, saving and loading dreams, and the fit on a phone.
@@ -166,11 +200,16 @@ minutes, or run the tab out of memory first. REVIEWS.md has a case.
 Each win is saved as a record of its own, so it outlasts a killed browser or a save in another tab,
 and a damaged one hides no other. The compiler checks that no dream goes in the browser's text
 storage, which can lose a save. A diary that an earlier version left there is still read, and never
-changed. If it's damaged, none of its dreams show.
+changed. If it can't be read, none of its dreams show.
 
 The compiler also checks, by the limits in package.stet, that only journal.stet writes records, and
-that other code can only read the journal or record a win in it. That journal.stet itself removes
-and changes none is only tested, by doing all that a player can with three dreams saved.
+that other code can only read the journal, record a win in it or ask for lasting storage. That
+journal.stet itself removes and changes none is only tested, by doing all that a player can with
+three dreams saved.
+
+The compiler can't tell asking for lasting storage from a write, so the method that asks is let off
+the check on text storage. It's proved to call none of Stet's writes. That it stores no text by the
+browser's own API is only tested.
 
 The tests run the sound's code, but nobody has listened to it.
 
@@ -179,9 +218,10 @@ The tests run the sound's code, but nobody has listened to it.
 | In site/src | |
 |-|-|
 | rules/ | The rules, the search and the word lists, with no vars or views |
-| rules/plans, chains, tidy, solver_proofs | The proof that the search misses nothing. None of it runs |
+| rules/plans, chains, tidy, solver_proofs, orders_proofs | The proof that the search misses nothing. None of it runs |
 | play.stet, journal.stet, evening.stet | The game in hand and its pins, the saved dreams, and the night at each address |
 | thinking.stet | Hands a hard search to a worker |
+| lasting_storage.stet | Asks for lasting storage. A page test that wins provides its fake, or has to run in Chromium |
 | room/, quilt/ | The worries, and the controls |
 | dreams/, art/ | The dream, and the pictures that it's made of |
 | drawers/ | The dialogs: nights, dreams, gentle words and help |

@@ -1,5 +1,8 @@
 # Reviews
 
+Both bugs below have since been fixed. The page also now says when dreams can't be read, and asks for
+lasting storage. README.md has the times as they are today.
+
 ## 2027-01-08, of 64874c9
 
 One bug was found. It was seen in the release build, in Chromium on a desktop.

@@ -5,7 +5,8 @@ limits site
   may connect to self
 
   // Dreams must never be lost. They're files, which only the journal writes, and other code can only
-  // read the journal or record a win in it. Add nothing to the last line that removes or changes one.
+  // read the journal, record a win in it or ask for lasting storage. Add nothing to the last line
+  // that removes or changes one.
   only site/src/journal, site/src/music_box may use Storage
   only site/src/journal may use Storage.set_file
   only site/src/journal may use site/src/journal.stet except site/src/journal.record, site/src/journal.is_loading, site/src/journal.refusal, site/src/journal.dreams, site/src/journal.has_damage, site/src/journal.best_dream, site/src/journal.first_sleepless, site/src/journal.BrowserStorage
