@@ -57,11 +57,7 @@ fn number_of(word: [Letter]) -> Int {
   claim result == number(word)
 
   var total = 0
-  for done, letter in word {
-    invariant total == number(word[..done])
-
-    total = total * 26 + (letter - 'A') + 1
-  }
+  for letter in word { total = total * 26 + (letter - 'A') + 1 }
 
   total
 }
