@@ -65,7 +65,7 @@ some 1,800 lines and 40,000 sets of pins, as timed in Chromium on a desktop:
 |-|-|-|
 | A line of real words | STALE ALERT LIARS MOLD | 8 |
 | A line of nonsense | UTEIN NWUI IWENU TSEWI | 4 |
-| Pins that clash | Any | 0.1 |
+| Pins that clash | POPPY and POOLS for WORRY and WORLD | 0.1 |
 | Pins on a hand-picked night | The cat, with PIES and CLAM for PING and LOCK on night 13 | 0.7 |
 | The cat, with pins on one's own night | COCOA, SWANS and STAR for the first and last two of ALARM ALERT STEAL ACHE | 12 |
 | The count, on one's own night | TALES for both LIARS and ALTER, on LIARS ALERT DATES ALTER | 56 |
