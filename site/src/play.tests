@@ -1,6 +1,6 @@
 import test_tabs { BrowserTab, css, open_tab, wait }
 import ./lasting_storage { FakeLastingStorage, LastingStorage }
-import ./player { pin, say, text_of }
+import ./player { go_to_night, let_in, pin, say, text_of }
 
 with test_tabs, LastingStorage = FakeLastingStorage {}
 
@@ -48,10 +48,7 @@ fn depart(tab: BrowserTab, departure: Departure) {
     :mutter => tab.click("Mutter")
     :take_back => tab.press("ctrl+z")
     :start_over => tab.click("Start over")
-    :other_night => {
-      tab.click("Nights")
-      tab.click(css("a[href='?night=2']"))
-    }
+    :other_night => go_to_night(tab, 2)
   }
 }
 
@@ -90,9 +87,7 @@ test "neither asking again nor opening a dialog puts off the cat's answer" {
 test "leaving for a link that's still being checked drops the cat's question" {
   set_time_limit(120s)
   tab = open_tab("/?night=PAIN-PRICE-VISA-FLU")
-  tab.click("Nights")
-  tab.type("Your worries", "rent flu email news")
-  tab.press("enter")
+  let_in(tab, "rent flu email news")
   wait(1s)
   say(tab, "rm")
   tab.press("?")

@@ -20,3 +20,21 @@ pub fn pin(tab: BrowserTab, worry: Str, word: Str) {
   tab.click("What {worry} could become")
   tab.click(word)
 }
+
+pub fn go_to_night(tab: BrowserTab, number: Int) {
+  tab.click("Nights")
+  tab.click(css("dialog a[href='?night={number}']"))
+}
+
+pub fn let_in(tab: BrowserTab, worries: Str) {
+  tab.click("Nights")
+  tab.type("Your worries", worries)
+  tab.click("Let them in")
+}
+
+// Says the mutters, and expects them to earn a deep sleep, whose dream is left showing.
+pub fn sleep_deeply(tab: BrowserTab, mutters: Str) {
+  say(tab, mutters)
+  tab.click("Fall asleep")
+  expect tab.is_visible("A deep sleep")
+}

@@ -1,7 +1,7 @@
 import random
 import test_tabs { css, open_blank_tab, open_tab, wait }
 import ../lasting_storage { FakeLastingStorage, LastingStorage }
-import ../player { say, text_of, waiting }
+import ../player { go_to_night, say, text_of, waiting }
 
 with test_tabs, LastingStorage = FakeLastingStorage {}
 
@@ -9,8 +9,7 @@ test "choosing a night drops the game and the half-made mutter, and Back returns
   tab = open_tab("/")
   say(tab, "bh")
   tab.press("d")
-  tab.click("Nights")
-  tab.click(css("a[href='?night=3']"))
+  go_to_night(tab, 3)
   expect waiting(tab) == "MEMO DESK" and tab.count(css("dialog")) == 0
   expect text_of(tab, ".count") == "4 mutters left"
   expect text_of(tab, ".sentence") == "Every ? becomes a ?"
@@ -106,8 +105,7 @@ test "choosing the night that you're dreaming of starts it again" {
   tab = open_tab("/?night=2")
   say(tab, "tk ke")
   tab.click("Fall asleep")
-  tab.click("Nights")
-  tab.click(css("dialog a[href='?night=2']"))
+  go_to_night(tab, 2)
   expect waiting(tab) == "LATE TASK"
 }
 
@@ -179,8 +177,7 @@ test "a game lasts until its night is left, and Back returns to the night that w
       choice => {
         chosen = if choice == :choose { rng.below(3) } else { night }
         address = tab.address()
-        tab.click("Nights")
-        tab.click(css("dialog a[href='?night={chosen + 1}']"))
+        go_to_night(tab, chosen + 1)
         if tab.address() != address { visited.push((tab.address(), chosen)) }
 
         // A night that is over begins again if it's chosen.

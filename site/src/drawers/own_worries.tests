@@ -1,14 +1,12 @@
 import test_tabs { BrowserTab, css, open_tab, wait }
 import ../lasting_storage { FakeLastingStorage, LastingStorage }
-import ../player { say, text_of, waiting }
+import ../player { go_to_night, let_in, say, sleep_deeply, text_of, waiting }
 
 with test_tabs, LastingStorage = FakeLastingStorage {}
 
 test "your own worries make a night, which can be sent to a friend" {
   tab = open_tab("/")
-  tab.click("Nights")
-  tab.type("Your worries", "rent, boss")
-  tab.click("Let them in")
+  let_in(tab, "rent, boss")
   expect waiting(tab) == "RENT BOSS" and text_of(tab, ".count") == "3 mutters left"
 
   say(tab, "rt bm")
@@ -45,22 +43,8 @@ test "letting in the worries that you're dreaming of starts their night again" {
   tab = open_tab("/?night=RENT-BOSS")
   say(tab, "rt bm")
   tab.click("Fall asleep")
-  tab.click("Nights")
-  tab.type("Your worries", "rent boss")
-  tab.click("Let them in")
+  let_in(tab, "rent boss")
   expect waiting(tab) == "RENT BOSS"
-}
-
-fn let_in(tab: BrowserTab, worries: Str) {
-  tab.click("Nights")
-  tab.type("Your worries", worries)
-  tab.click("Let them in")
-}
-
-fn expect_deep_sleep(tab: BrowserTab, mutters: Str, words: Str) {
-  say(tab, mutters)
-  tab.click("Fall asleep")
-  expect tab.is_visible("A deep sleep") and text_of(tab, ".figment") == words
 }
 
 test "worries that take eight mutters are let in" {
@@ -69,7 +53,8 @@ test "worries that take eight mutters are let in" {
   let_in(tab, "crack cough lost")
   wait(1s)
   expect waiting(tab) == "CRACK COUGH LOST" and text_of(tab, ".count") == "9 mutters left"
-  expect_deep_sleep(tab, "ch hs ky lb ro un sa ap", "POPPY | SONGS | BOAT")
+  sleep_deeply(tab, "ch hs ky lb ro un sa ap")
+  expect text_of(tab, ".figment") == "POPPY | SONGS | BOAT"
 }
 
 test "words that share most of their letters are let in" {
@@ -78,7 +63,8 @@ test "words that share most of their letters are let in" {
   let_in(tab, "liars alert dates alter")
   wait(1s)
   expect text_of(tab, ".count") == "10 mutters left"
-  expect_deep_sleep(tab, "dc ie lp tk as ea pt rw kr", "PEARS | SPARK | CAKES | STRAW")
+  sleep_deeply(tab, "dc ie lp tk as ea pt rw kr")
+  expect text_of(tab, ".figment") == "PEARS | SPARK | CAKES | STRAW"
 }
 
 test "a link that takes a long search opens its night" {
@@ -86,7 +72,8 @@ test "a link that takes a long search opens its night" {
   tab = open_tab("/?night=PAIN-PRICE-VISA-FLU")
   wait(1s)
   expect tab.count(css(".toast")) == 0 and text_of(tab, ".count") == "8 mutters left"
-  expect_deep_sleep(tab, "ae fe ia nl re um ve", "PEAL | PEACE | EASE | ELM")
+  sleep_deeply(tab, "ae fe ia nl re um ve")
+  expect text_of(tab, ".figment") == "PEAL | PEACE | EASE | ELM"
 }
 
 test "worries that can't be cleared are refused, and the game stays as it was" {
@@ -111,7 +98,8 @@ test "worries that take all nine mutters are let in after one search, however of
   wait(6ms)
   expect text_of(tab, ".count") == "10 mutters left"
   expect tab.address() == "/?night=NOISE-LOST-FUEL-ACHE"
-  expect_deep_sleep(tab, "io lh ng es ui cu ac hb sa", "GOOSE | BOAT | FISH | CUBS")
+  sleep_deeply(tab, "io lh ng es ui cu ac hb sa")
+  expect text_of(tab, ".figment") == "GOOSE | BOAT | FISH | CUBS"
 }
 
 test "closing the dialog drops the form's question" {
@@ -171,8 +159,7 @@ test "going to another night drops a link's question" {
   tab = open_tab("/?night={each("PAIN-PRICE-VISA-FLU", "COUGH-KIDS-FEVER-WORK")}")
   (number, worries) = each((1, "BILLS DEBT DRIP"), (2, "LATE TASK"))
   expect text_of(tab, "main h2") == "Thinking…"
-  tab.click("Nights")
-  tab.click(css("a[href='?night={number}']"))
+  go_to_night(tab, number)
   expect waiting(tab) == worries
   wait(1s)
   expect waiting(tab) == worries and tab.count(css(".toast")) == 0
@@ -181,9 +168,9 @@ test "going to another night drops a link's question" {
 test "Back to a hard link hides the dream in hand until the link's night opens" {
   set_time_limit(120s)
   tab = open_tab("/?night=PAIN-PRICE-VISA-FLU")
-  tab.click("Nights")
-  tab.click(css("a[href='?night=2']"))
-  expect_deep_sleep(tab, "tk ke", "LAKE | EASE")
+  go_to_night(tab, 2)
+  sleep_deeply(tab, "tk ke")
+  expect text_of(tab, ".figment") == "LAKE | EASE"
   tab.back()
   expect text_of(tab, "main h2") == "Thinking…"
   wait(1s)

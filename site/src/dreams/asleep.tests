@@ -1,6 +1,6 @@
-import test_tabs { BrowserTab, css, open_tab }
+import test_tabs { css, open_tab }
 import ../lasting_storage { FakeLastingStorage, LastingStorage }
-import ../player { say, text_of, waiting }
+import ../player { say, sleep_deeply, text_of, waiting }
 
 with test_tabs, LastingStorage = FakeLastingStorage {}
 
@@ -58,39 +58,36 @@ test "each word of a dream has its own picture, in the order of the line" {
   expect middles == ["153", "399", "645"]
 }
 
-fn expect_deep_verse(tab: BrowserTab, mutters: Str, verse: [Str]) {
-  say(tab, mutters)
-  tab.click("Fall asleep")
-  expect tab.is_visible("A deep sleep") and text_of(tab, ".verse li") == verse.join(" | ")
-}
-
 test "GUILT thinks first of a quilt, and becomes one" {
   tab = open_tab("/?night=GUILT")
   expect text_of(tab, ".count") == "2 mutters left" and tab.texts(css(".goal"))[0] == "QUILT"
-  expect_deep_verse(tab, "gq", ["GUILT became a quilt, as deep as a snowdrift."])
+  sleep_deeply(tab, "gq")
+  expect tab.texts(css(".verse li")) == ["GUILT became a quilt, as deep as a snowdrift."]
 }
 
 test "LIVER and ROAST become a river and toast" {
   tab = open_tab("/?night=LIVER-ROAST")
   expect text_of(tab, ".count") == "3 mutters left"
-  expect_deep_verse(tab, "lr rt", [
+  sleep_deeply(tab, "lr rt")
+  expect tab.texts(css(".verse li")) == [
     "LIVER became a river, holding the sky quite still.",
     "ROAST became toast, fresh from the oven.",
-  ])
+  ]
 }
 
 test "CREAK and LEACH become a dream and a beach" {
   tab = open_tab("/?night=CREAK-LEACH")
   expect text_of(tab, ".count") == "4 mutters left"
-  expect_deep_verse(tab, "lb cd km", [
+  sleep_deeply(tab, "lb cd km")
+  expect tab.texts(css(".verse li")) == [
     "CREAK became a dream, drifting nowhere in particular.",
     "LEACH became a beach, remembering the sea.",
-  ])
+  ]
 }
 
 test "FEDS and POETS become beds and poems" {
-  expect_deep_verse(open_tab("/?night=FEDS-POETS"), "fb tm", [
-    "FEDS became beds, as deep as a snowdrift.",
-    "POETS became poems, where all ends well.",
-  ])
+  tab = open_tab("/?night=FEDS-POETS")
+  sleep_deeply(tab, "fb tm")
+  expect tab.texts(css(".verse li"))
+    == ["FEDS became beds, as deep as a snowdrift.", "POETS became poems, where all ends well."]
 }

@@ -1,16 +1,11 @@
 import test_tabs { BrowserTab, css, open_tab }
 import ../lasting_storage { FakeLastingStorage, LastingStorage }
-import ../player { pin, say, text_of }
+import ../player { go_to_night, pin, say, text_of }
 
 with test_tabs, LastingStorage = FakeLastingStorage {}
 
 fn bubble(tab: BrowserTab, number: Int) -> Text {
   text_of(tab, ".worry:nth-child({number}) .bubble")
-}
-
-fn go_to_night(tab: BrowserTab, number: Int) {
-  tab.click("Nights")
-  tab.click(css("a[href='?night={number}']"))
 }
 
 test "a word is pinned, replaced and unpinned, and each time the list closes" {
