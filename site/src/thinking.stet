@@ -3,7 +3,7 @@ import worker
 import ./rules/solver { Effort, GaveUp }
 
 // About a twentieth of a second on a desktop, which is enough for most questions.
-const moment: Effort = :at_most(500_000)
+pub const moment: Effort = :at_most(500_000)
 
 // The worker's script couldn't be fetched, so the question is still open.
 pub data NoWorker {}

@@ -1,6 +1,7 @@
 import random
 import ./fortnight { chapters }
 import ./gentle { is_gentle }
+import ./helpers { seconds }
 import ./line { waiting }
 import ./night { Night }
 import ./own
@@ -129,6 +130,5 @@ test "the cat sees in seconds that there's no way to POOLS" {
   night = own.night_of(spell_all("WORLD COUGH WORRY COVID")) else panic("it's a night")
   var pins = Pins()
   pins.press(0, spell("POOLS"))
-  expect advise_with(pins, Game(night), effort: :at_most(20_000_000))
-    == :no_way_to([spell("POOLS")])
+  expect advise_with(pins, Game(night), effort: seconds) == :no_way_to([spell("POOLS")])
 }

@@ -1,16 +1,17 @@
 import random
+import ../thinking { moment }
 import ./advice { advise_with }
 import ./game { Game }
-import ./helpers { shown }
+import ./helpers { seconds, shown }
 import ./pins { Pins }
 
-fn let_in(text: Str) -> Night? { night_of(worries_in(text)) }
+fn night_from(text: Str) -> Night? { night_of(worries_in(text)) }
 
-expect shown(let_in(" tax,Boss - rent ")?.worries else []) == "TAX BOSS RENT"
-expect let_in("bills debt drip")?.allowed() == 5
-expect let_in("spam dust lost")?.allowed() == 5
-expect let_in("bills bills")?.par() == 1
-expect shown(let_in("late lost gate bags")?.worries else []) == "LATE LOST GATE BAGS"
+expect shown(night_from(" tax,Boss - rent ")?.worries else []) == "TAX BOSS RENT"
+expect night_from("bills debt drip")?.allowed() == 5
+expect night_from("spam dust lost")?.allowed() == 5
+expect night_from("bills bills")?.par() == 1
+expect shown(night_from("late lost gate bags")?.worries else []) == "LATE LOST GATE BAGS"
 
 expect worries_in(" , ") fails Refusal.no_worries
 expect worries_in("tax tax tax tax tax") fails Refusal.too_many
@@ -23,22 +24,19 @@ expect worries_in("zzz") fails Refusal.never_gentle(_)
 
 test "a line that can't be cleared in nine mutters is refused" {
   set_time_limit(120s)
-  expect let_in("cough kids fever work") is none
+  expect night_from("cough kids fever work") is none
 }
 
 test "a line that's too hard to check at once is neither let in nor refused" {
   set_time_limit(120s)
   worries = worries_in("qwxzv vzxwq xqvwz zvqxw")
-  expect night_of(worries, effort: :at_most(500_000)) fails solver.GaveUp {}
+  expect night_of(worries, effort: moment) fails solver.GaveUp {}
 }
 
 test "a night may take nine mutters" {
   set_time_limit(120s)
-  expect let_in("qjx zvk wfh ucq")?.par() == 9
+  expect night_from("qjx zvk wfh ucq")?.par() == 9
 }
-
-// The page gets through this in a few seconds.
-const seconds: Effort = :at_most(20_000_000)
 
 test "words that share their letters are let in or refused in seconds" {
   set_time_limit(120s)
@@ -51,7 +49,7 @@ test "words that share their letters are let in or refused in seconds" {
   expect night_of(worries_in(text), effort: seconds)?.allowed() == allowed
 }
 
-const alike = words.spell_all("""
+const near_anagrams = words.spell_all("""
   ALARM ALERT ALTER DATES LATER LEAKS LEASE LIARS RACES RATES SALES SCARE STALE STARE STEAL TEARS
   TRIAL WASTE
   """)
@@ -59,7 +57,9 @@ const alike = words.spell_all("""
 test "any four words that share their letters are answered in seconds" {
   set_time_limit(120s)
   var rng = random.new(each(0..20))
-  if night_of(rng.sample(alike, 4), effort: seconds) is some(night) { expect night.par() <= 9 }
+  if night_of(rng.sample(near_anagrams, 4), effort: seconds) is some(night) {
+    expect night.par() <= 9
+  }
 }
 
 test "on such a night, the cat answers in seconds, whatever is pinned" {

@@ -1,4 +1,5 @@
 import random
+import ../thinking { moment }
 import ./fortnight { chapters }
 import ./plain_search
 import ./words { alphabet, spell, spell_all, spell_mutters }
@@ -45,13 +46,10 @@ fn aims_of(worries: Str, goals: Str) -> List<Aim> {
   pins.aims(spell_all(worries))
 }
 
-// The page spends this much before it says "Counting…".
-const at_once: Effort = :at_most(500_000)
-
 test "two pins that clash are counted at once" {
   set_time_limit(120s)
   (worries, goals) = each(("WORLD WORRY", "POOLS POPPY"), ("SHAME CRASH", "APPLE GRASS"))
-  expect count(aims_of(worries, goals), 10, effort: at_once) is none
+  expect count(aims_of(worries, goals), 10, effort: moment) is none
 }
 
 // `joined` has, for each letter, those that it has become one with.
@@ -76,7 +74,9 @@ fn clash(aims: [Aim]) -> Bool {
   not can_leave_in_some_order(aims, alphabet.map(letter => Set.of([letter])))
 }
 
-const alike = spell_all("WORLD WORRY LEAKS SHAME CRASH LIARS ALERT WASTE ALARM FEAR LATE RATS LIE")
+// These share enough letters that their pins often clash.
+const prone_to_clash =
+  spell_all("WORLD WORRY LEAKS SHAME CRASH LIARS ALERT WASTE ALARM FEAR LATE RATS LIE")
 
 test "any two, three or four pins that clash are counted at once, however many mutters are left" {
   set_time_limit(120s)
@@ -85,13 +85,13 @@ test "any two, three or four pins that clash are counted at once, however many m
   var aims: List<Aim> = []
   while not clash(aims) {
     aims = []
-    for place, word in rng.sample(alike, size) {
+    for place, word in rng.sample(prone_to_clash, size) {
       joining = wishes.of(word).filter(wish => Set.of(wish.word).size < word.size)
       aims.push(Aim { place, word, pin: joining[rng.below(joining.size)].word })
     }
   }
 
-  expect count(aims, 20, effort: at_once) is none
+  expect count(aims, 20, effort: moment) is none
 }
 
 test "pins that only clash all together are counted at once" {
@@ -107,10 +107,10 @@ test "pins that only clash all together are counted at once" {
 
   aims = aims_of(worries, goals)
   expect clash(aims) and aims.all(aim => not clash(aims.filter(other => other != aim)))
-  expect count(aims, 20, effort: at_once) is none
+  expect count(aims, 20, effort: moment) is none
 }
 
 test "the same worry with two different pins is counted at once" {
   set_time_limit(120s)
-  expect count(aims_of("ALERT ALERT", "OWLET PEARL"), 10, effort: at_once) is none
+  expect count(aims_of("ALERT ALERT", "OWLET PEARL"), 10, effort: moment) is none
 }

@@ -54,11 +54,13 @@ test "it agrees with the plain search, on lines of up to four worries and six mu
   expect fewest(line, 6) == plain_search.fewest(line, 6)
 }
 
+const of_few_letters =
+  spell_all("ALERT DATES STEAL LATE RATS LIES TEAR SALE EARS LESS TEST ART SAT LET")
+
 test "trying the orders of leaving changes no answer, for words that share their letters" {
   set_time_limit(120s)
   var rng = random.new(each(0..60))
-  alike = spell_all("ALERT DATES STEAL LATE RATS LIES TEAR SALE EARS LESS TEST ART SAT LET")
-  line = rng.sample(alike, Size(rng.between(2, 3)))
+  line = rng.sample(of_few_letters, Size(rng.between(2, 3)))
   expect solve(line, 6) == solve(line, 6, pruning: :by_links)
   expect fewest(line, 5) == plain_search.fewest(line, 5)
 }
