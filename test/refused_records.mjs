@@ -63,7 +63,23 @@ const tests = {
   },
 };
 
+// One deep dream, of BILLS by B→H.
+const old_diary = `{"entries":[{"worries":[[66,73,76,76,83]],"solution":[{"from":66,"to":72}],"mutters":[{"from":66,"to":72}]}]}`;
+
 for (const [how, refuse] of Object.entries(refusals)) {
+  tests[`an old diary is still read, or called damaged, below that notice, if ${how}`] = async (tab) => {
+    await tab.visit("/");
+    for (const [diary, below] of [
+      [old_diary, "1 dream so far, 1 from a deep sleep."],
+      ["not a diary", "Some of your saved dreams can't be read."],
+    ]) {
+      await tab.run((it) => localStorage.setItem("worries-at-the-bedside.diary", it), diary);
+      await tab.visit("/", refuse);
+      await tab.expect(".toast", `${notice}×`, 4);
+      await expect_dreams(tab, `${notice} | ${below}`);
+    }
+  };
+
   tests[`the page says that it can't read the dreams, if ${how}`] = async (tab) => {
     await earn_two_dreams(tab);
     await tab.visit("/", refuse);

@@ -4,24 +4,11 @@ import { run_tests } from "./support/chromium.mjs";
 
 const too_many = "Your pins can't be reached with the mutters left.";
 
-async function pin(tab, worry, word) {
-  await tab.click(`What ${worry} could become`);
-  await tab.click(word);
-}
-
-async function let_in(tab, worries) {
-  await tab.visit("/");
-  await tab.click("Nights");
-  await tab.run(() => document.querySelector("input").focus());
-  await tab.send("Input.insertText", { text: worries });
-  await tab.click("Let them in");
-}
-
 await run_tests({
   async "POPPY and POOLS are counted in two seconds, and the cat answers in ten"(tab) {
     await tab.visit("/?night=WORLD-COUGH-WORRY-COVID");
-    await pin(tab, "WORRY", "POPPY");
-    await pin(tab, "WORLD", "POOLS");
+    await tab.pin("WORRY", "POPPY");
+    await tab.pin("WORLD", "POOLS");
     await tab.expect(".pin-count", too_many, 2);
     await tab.click("Ask the cat");
     await tab.expect(".narration", "The cat sees no way to POOLS from here. Try another pin.", 10);
@@ -29,17 +16,20 @@ await run_tests({
 
   async "APPLE and GRASS are counted in two seconds"(tab) {
     await tab.visit("/?night=LEAKS-DOUBT-SHAME-CRASH");
-    await pin(tab, "SHAME", "APPLE");
-    await pin(tab, "CRASH", "GRASS");
+    await tab.pin("SHAME", "APPLE");
+    await tab.pin("CRASH", "GRASS");
     await tab.expect(".pin-count", too_many, 2);
   },
 
   async "words that share their letters are let in or refused in twenty seconds"(tab) {
-    await let_in(tab, "liars alert dates alter");
+    await tab.visit("/");
+    await tab.let_in("liars alert dates alter");
     await tab.expect(".count", "10 mutters left", 20);
-    await let_in(tab, "waste stare alert steal");
+    await tab.visit("/");
+    await tab.let_in("waste stare alert steal");
     await tab.expect(".count", "9 mutters left", 20);
-    await let_in(tab, "later races alarm steal");
+    await tab.visit("/");
+    await tab.let_in("later races alarm steal");
     await tab.expect("form p", "Those can't be cleared in nine mutters. Try leaving one out.", 20);
   },
 });

@@ -1,6 +1,6 @@
 import test_tabs { BrowserTab, css, open_tab, wait }
 import ./lasting_storage { FakeLastingStorage, LastingStorage }
-import ./player { go_to_night, let_in, pin, say, text_of }
+import ./player { go_to_night, let_in, pin, pin_in_place, say, text_of }
 
 with test_tabs, LastingStorage = FakeLastingStorage {}
 
@@ -138,6 +138,19 @@ test "the cat names the pins from the left, as far as the first that leaves no w
   expect text_of(tab, ".blank") == "? | ?"
 }
 
+test "two worries that are spelled the same can only reach the same pin" {
+  tab = open_tab("/?night=BILLS-BILLS")
+  expect text_of(tab, ".count") == "2 mutters left"
+  pin_in_place(tab, 1, "HILLS")
+  pin_in_place(tab, 2, "BELLS")
+  expect text_of(tab, ".pin-count") == "Your pins can't be reached with the mutters left."
+  expect ask(tab) == "The cat sees no way to HILLS and BELLS from here. Try another pin."
+
+  pin_in_place(tab, 2, "HILLS")
+  expect text_of(tab, ".pin-count") == "Your pins take 1 mutter."
+  expect ask(tab).starts_with("The cat would try this.") and text_of(tab, ".blank") == "B | H"
+}
+
 test "the cat passes over a broken pin" {
   tab = open_tab("/?night=2")
   pin(tab, "LATE", "CAKE")
@@ -159,8 +172,7 @@ test "pinning or unpinning drops the cat's advice, and leaves the blanks" {
   for _ in 0..2 {
     expect ask(tab).starts_with("The cat would try this.")
     blanks = text_of(tab, ".blank")
-    tab.click(css(".worry:nth-child(3) .bubble"))
-    tab.click("TREE")
+    pin_in_place(tab, 3, "TREE")
     expect not text_of(tab, ".narration").starts_with("The cat")
     expect text_of(tab, ".blank") == blanks and not blanks.has('?')
   }

@@ -21,6 +21,12 @@ pub fn pin(tab: BrowserTab, worry: Str, word: Str) {
   tab.click(word)
 }
 
+// The same, for the worry in this place, counting from 1.
+pub fn pin_in_place(tab: BrowserTab, number: Int, word: Str) {
+  tab.click(css(".worry:nth-child({number}) .bubble"))
+  tab.click(word)
+}
+
 pub fn go_to_night(tab: BrowserTab, number: Int) {
   tab.click("Nights")
   tab.click(css("dialog a[href='?night={number}']"))

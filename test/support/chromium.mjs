@@ -82,6 +82,18 @@ class Tab {
     }
   }
 
+  async pin(worry, word) {
+    await this.click(`What ${worry} could become`);
+    await this.click(word);
+  }
+
+  async let_in(worries) {
+    await this.click("Nights");
+    await this.run(() => document.querySelector("input").focus());
+    await this.send("Input.insertText", { text: worries });
+    await this.click("Let them in");
+  }
+
   // The page saves a win a moment after it shows.
   async expect_records(count) {
     for (let tries = 0; tries < 500; tries++) {

@@ -1,7 +1,7 @@
 import random
 import test_tabs { css, open_blank_tab, open_tab, wait }
 import ../lasting_storage { FakeLastingStorage, LastingStorage }
-import ../player { go_to_night, say, text_of, waiting }
+import ../player { go_to_night, pin, say, text_of, waiting }
 
 with test_tabs, LastingStorage = FakeLastingStorage {}
 
@@ -190,4 +190,19 @@ test "a game lasts until its night is left, and Back returns to the night that w
     expect text_of(tab, "hgroup h2") == chapters[night].title
     expect tab.count(css(".said")) == said
   }
+}
+
+test "choosing the same night keeps the pins, and keeps the game unless it's over" {
+  tab = open_tab("/?night=2")
+  pin(tab, "LATE", "LAKE")
+  pin(tab, "TASK", "EASE")
+  say(tab, "tk")
+  go_to_night(tab, 2)
+  expect text_of(tab, ".said") == "T→K" and text_of(tab, ".pin-count") == "Your pins take 1 mutter."
+
+  say(tab, "kx xy")
+  expect tab.is_visible("Still wide awake.")
+  go_to_night(tab, 2)
+  expect text_of(tab, ".count") == "3 mutters left" and text_of(tab, ".pin") == "LAKE | EASE"
+  expect text_of(tab, ".pin-count") == "Your pins take 2 mutters."
 }

@@ -34,6 +34,27 @@ test "worries that won't do are explained, and the game stays as it was" {
   expect waiting(tab) == "DEHT DRIP"
 }
 
+test "the form gives the first problem from the left" {
+  (worries, problem) = each(
+    ("moon tax tax tax tax", "MOON is gentle already."),
+    ("tax tax tax tax moon", "There's only room for 4."),
+    ("tooth stress", "No gentle word repeats its letters as TOOTH does. Try another."),
+    ("stress tooth", "“stress” won't fit. A worry has three to five letters, from A to Z."),
+  )
+
+  tab = open_tab("/")
+  let_in(tab, worries)
+  expect text_of(tab, "form p") == problem
+}
+
+test "the same worries, however they're written, go on with their game" {
+  tab = open_tab("/?night=rent,boss")
+  say(tab, "rt")
+  let_in(tab, "Rent-Boss")
+  expect tab.address() == "/?night=RENT-BOSS"
+  expect waiting(tab) == "BOSS" and text_of(tab, ".count") == "2 mutters left"
+}
+
 test "a link can't bring in a line that has no solution" {
   tab = open_tab("/?night=TAX-ZZZ")
   expect waiting(tab) == "BILLS DEBT DRIP" and tab.count(css(".toast")) == 1

@@ -162,3 +162,18 @@ test "a pin that the preview reaches or breaks shares no swaps" {
   expect wishes_in(tab, 3) == wishes_in(unpinned, 3)
   expect text_of(tab, "dialog h3") == text_of(unpinned, "dialog h3")
 }
+
+test "a list speaks of new swaps only while a pin counts" {
+  note = "A swap is new unless another worry's pin still needs it."
+  tab = open_tab("/")
+  pin(tab, "DEBT", "TENT")
+  say(tab, "be")
+  tab.click("What DRIP could become")
+  expect tab.texts(css("dialog h3"))[0] == "By swapping 2 letters"
+  expect not tab.is_visible(note) and not tab.has_text(css("dialog"), "new swap")
+  tab.click("Close")
+
+  tab.click("Take back")
+  tab.click("What DRIP could become")
+  expect tab.is_visible(note) and tab.texts(css("dialog h3"))[0] == "With 2 new swaps"
+}
