@@ -1,17 +1,12 @@
 import random
 import test_tabs { BrowserTab, css, open_blank_tab, open_tab, wait }
 import ./lasting_storage { FakeLastingStorage }
+import ./old_saves {
+  Keeping, diary_key, record_key, saved_diary, saved_entry, saved_record, store_diary,
+}
 import ./player { say, text_of, waiting }
 
 with test_tabs, LastingStorage = FakeLastingStorage {}
-
-// An entry as the first version of the page saved it, in which a first letter became an H.
-fn saved_entry(first: u8) -> Text {
-  `{"worries":[[X,73,76,76,83]],"solution":[{"from":X,"to":72}],"mutters":[{"from":X,"to":72}]}`.replace(
-    "X",
-    "{first}",
-  )
-}
 
 test "a dream is kept as soon as the room is empty, and the next visit moves on" {
   tab = open_tab("/")
@@ -60,7 +55,7 @@ test "two tabs that play at once keep both dreams, and their own games" {
 
 test "a diary that can't be read doesn't stop the game" {
   tab = open_tab("/?night=2")
-  tab.store(:local, "worries-at-the-bedside.diary", "not a diary")
+  tab.store(:local, diary_key, "not a diary")
   tab.reload()
   say(tab, "tk ke")
   tab.click("Dreams")
@@ -69,8 +64,8 @@ test "a diary that can't be read doesn't stop the game" {
 
 test "a long diary from an earlier visit is read, and added to" {
   tab = open_tab("/?night=2")
-  entries = "ABCDEFGJKNOPQRTUVWXYZ".bytes.map(saved_entry)
-  tab.store(:local, "worries-at-the-bedside.diary", `{"entries":[` + entries.join(",") + `]}`)
+  initials = "ABCDEFGJKNOPQRTUVWXYZ".bytes
+  store_diary(tab, initials.map(first => saved_entry("{Char(first)}ILLS", "{Char(first)}H")))
   tab.reload()
   say(tab, "tx xk ke")
   tab.reload()
@@ -148,10 +143,8 @@ test "every dream is kept at its best, whichever tab earns it and whatever befal
 
 test "a dream from an earlier version is bettered in its place, and that diary is left as it was" {
   tab = open_blank_tab()
-  light =
-    saved_entry('B').replace(`"mutters":[{"from":66,`, `"mutters":[{"from":66,"to":88},{"from":88,`)
-  saved = `{"entries":[` + light + "," + saved_entry('Z') + `]}`
-  tab.store(:local, "worries-at-the-bedside.diary", saved)
+  entries = [saved_entry("BILLS", "BX XH", solution: "BH"), saved_entry("ZILLS", "ZH")]
+  store_diary(tab, entries)
   tab.visit("/?night=BILLS")
   tab.click("Dreams")
   expect tab.is_visible("2 dreams so far, 1 from a deep sleep.")
@@ -161,16 +154,14 @@ test "a dream from an earlier version is bettered in its place, and that diary i
   tab.click("Dreams")
   expect tab.is_visible("2 dreams so far, 2 from a deep sleep.")
   expect text_of(tab, "figcaption") == "Once ZILLS | Once BILLS"
-  expect tab.stored(:local, "worries-at-the-bedside.diary") == saved
+  expect tab.stored(:local, diary_key) == saved_diary(entries)
 }
 
 test "a saved win is read, though the one beside it is damaged" {
   tab = open_tab("/")
-  tab.store_file("worries-at-the-bedside.wins/a", `{"number":0,"entry":{"worr`.bytes)
-  tab.store_file(
-    "worries-at-the-bedside.wins/b",
-    (`{"number":1,"entry":` + saved_entry('B') + `}`).bytes,
-  )
+  cut_off = saved_record(guilt).bytes[..26]
+  tab.store_file("{record_key}-a", cut_off)
+  tab.store_file("{record_key}-b", saved_record(saved_entry("BILLS", "BH"), number: 1).bytes)
   tab.reload()
   tab.click("Dreams")
   expect text_of(tab, "figcaption") == "Once BILLS"
@@ -256,7 +247,7 @@ test "nothing that the player does loses or changes a dream, in whatever order t
   set_time_limit(120s)
   var rng = random.new(each(0..3))
   tab = open_tab("/?night=3")
-  tab.store(:local, "worries-at-the-bedside.diary", `{"entries":[` + saved_entry('B') + `]}`)
+  store_diary(tab, [saved_entry("BILLS", "BH")])
   say(tab, "eu mp os")
   tab.visit("/?night=2")
   say(tab, "tk ke")
@@ -292,31 +283,10 @@ table EarlyWin | worries: Str | solution: Str | mutters: Str  | words: Str     |
   from_toast   | "TOAST"      | "OR AO SU"    | "OR AO SU"    | "TROUT"        | true
 }
 
-// As those versions wrote it. It isn't made from an Entry, since that type can change.
-fn EarlyWin.saved(self) -> Text {
-  worries = @worries.words().list().map(word => "[{word.bytes.map(byte => "{byte}").join(",")}]")
-  (solution, mutters) = (saved_mutters(@solution), saved_mutters(@mutters))
-  "\{\"worries\":[{worries.join(",")}],\"solution\":[{solution}],\"mutters\":[{mutters}]}"
-}
-
-fn saved_mutters(pairs: Str) -> Text {
-  pairs.words().list().map(pair => "\{\"from\":{pair[0]},\"to\":{pair[1]}}").join(",")
-}
-
-type Keeping = as_a_record | in_the_old_diary
-
 fn open_with(win: EarlyWin, keeping: Keeping) -> BrowserTab {
   tab = open_tab("/")
-  match keeping {
-    :as_a_record => {
-      record = `{"number":0,"entry":` + win.saved() + `}`
-      tab.store_file("worries-at-the-bedside.wins/early", record.bytes)
-    }
-    :in_the_old_diary => {
-      tab.store(:local, "worries-at-the-bedside.diary", `{"entries":[` + win.saved() + `]}`)
-    }
-  }
-
+  entry = saved_entry(win.worries, win.mutters, solution: win.solution)
+  keeping.store(tab, keeping.saved(entry).bytes)
   tab.reload()
   tab
 }
@@ -373,28 +343,30 @@ fn top_of_dreams(tab: BrowserTab) -> Text {
   text_of(tab, "dialog .contents p")
 }
 
-const guilt = `{"worries":[[71,85,73,76,84]],"solution":[{"from":71,"to":81}],"mutters":[{"from":71,"to":81}],"edition":"second"}`
-const guilt_key = "worries-at-the-bedside.wins/guilt"
+const guilt = saved_entry("GUILT", "GQ", edition: "second")
+
+// It can be read, but its mutter doesn't clear its night.
+const not_a_win = saved_entry("GUILT", "GX", solution: "GQ", edition: "second")
 
 test "Dreams says that a save is damaged, until it's put back" {
   tab = open_tab("/")
   say(tab, "bh dt hn ie pe")
-  saved = `{"number":1,"entry":` + guilt + `}`
-  damaged = each(saved.replace(`81}],"edition`, `88}],"edition`), saved.replace(`"entry":{`, "?"))
-  tab.store_file(guilt_key, damaged.bytes)
+  saved = saved_record(guilt, number: 1)
+  damaged = each(saved_record(not_a_win, number: 1), saved.replace(`"entry":{`, "?"))
+  tab.store_file(record_key, damaged.bytes)
   expect top_of_dreams(tab) == "{damage_notice} | 1 dream so far, 0 from a deep sleep."
-  expect tab.stored_file(guilt_key)?.text() == damaged
+  expect tab.stored_file(record_key)?.text() == damaged
 
-  tab.store_file(guilt_key, saved.bytes)
+  tab.store_file(record_key, saved.bytes)
   expect top_of_dreams(tab) == "2 dreams so far, 1 from a deep sleep."
 }
 
 test "Dreams says that an old diary is damaged, and not that there are no dreams" {
   tab = open_tab("/")
   expect top_of_dreams(tab) == "No dreams yet. Empty the room, and the first will be kept here."
-  tab.store(:local, "worries-at-the-bedside.diary", "not a diary")
+  tab.store(:local, diary_key, "not a diary")
   expect top_of_dreams(tab) == damage_notice
-  expect tab.stored(:local, "worries-at-the-bedside.diary") == "not a diary"
+  expect tab.stored(:local, diary_key) == "not a diary"
 }
 
 // What can befall one byte of a save.
@@ -413,20 +385,11 @@ fn slipped(saved: [u8], at: Int, slip: Slip) -> List<u8> {
 test "whichever byte of a save is damaged, Dreams has its dream or says that it can't be read" {
   set_time_limit(5m)
   (keeping, slip) = (each(Keeping.all), each(Slip.all))
-  saved = match keeping {
-    :as_a_record => `{"number":0,"entry":` + guilt + `}`
-    :in_the_old_diary => `{"entries":[` + guilt + `]}`
-  }
-
+  saved = keeping.saved(guilt)
   tab = open_tab("/")
   tab.click("Dreams")
   for at in 0..saved.size {
-    damaged = slipped(saved.bytes, at, slip)
-    match keeping {
-      :as_a_record => tab.store_file(guilt_key, damaged)
-      :in_the_old_diary => tab.store(:local, "worries-at-the-bedside.diary", damaged.utf8_lossy())
-    }
-
+    keeping.store(tab, slipped(saved.bytes, at, slip))
     shown = text_of(tab, "dialog .contents p, .gallery .figment")
     expect shown == damage_notice or shown == "1 dream so far, 1 from a deep sleep. | QUILT"
   }
@@ -434,24 +397,22 @@ test "whichever byte of a save is damaged, Dreams has its dream or says that it 
 
 test "an entry that isn't a win is owned up to, beside others of the same worries" {
   tab = open_tab("/?night=GUILT")
-  entries = [guilt, guilt.replace(`81}],"edition`, `88}],"edition`)]
-  in_order = each(entries.join(","), entries.reversed().join(","))
-  tab.store(:local, "worries-at-the-bedside.diary", `{"entries":[` + in_order + `]}`)
+  store_diary(tab, each([guilt, not_a_win], [not_a_win, guilt]))
   say(tab, "gq")
   expect top_of_dreams(tab) == "{damage_notice} | 1 dream so far, 1 from a deep sleep."
 }
 
 test "a damaged diary that the first version set aside is owned up to" {
   tab = open_tab("/")
-  tab.store(:local, "worries-at-the-bedside.diary", `{"entries":[` + guilt + `]}`)
+  store_diary(tab, [guilt])
   expect top_of_dreams(tab) == "1 dream so far, 1 from a deep sleep."
-  tab.store(:local, "worries-at-the-bedside.diary.unread", "not a diary")
+  tab.store(:local, "{diary_key}.unread", "not a diary")
   expect top_of_dreams(tab) == "{damage_notice} | 1 dream so far, 1 from a deep sleep."
 }
 
 test "neither an empty diary nor a dream that was earned twice is damage" {
   tab = open_tab("/?night=2")
-  tab.store(:local, "worries-at-the-bedside.diary", `{"entries":[]}`)
+  store_diary(tab, [])
   expect top_of_dreams(tab).starts_with("No dreams yet.")
   tab.click("Close")
   say(tab, "tx xk ke")

@@ -1,13 +1,11 @@
-import json
 import test_tabs { BrowserTab, css, open_blank_tab }
-import ../rules/diary { Diary, Entry }
-import ../rules/words { spell_all, spell_mutters }
+import ../old_saves { saved_entry, store_diary }
 import ./menu { Topic }
 
 with test_tabs
 
 // Each of these makes a worry before "ILLS".
-const initials = spell_all("ABCDEFGJKNOPQRTUVWXYZ")[0]
+const initials = "ABCDEFGJKNOPQRTUVWXYZ"
 
 // Three worries, which are different for each number.
 fn worries_of(number: Int) -> List<Text> {
@@ -17,12 +15,12 @@ fn worries_of(number: Int) -> List<Text> {
 fn open_with_dreams(count: Size) -> BrowserTab {
   entries = List.filled_by(count, number => {
     worries = worries_of(number)
-    mutters = spell_mutters(worries.map(worry => "{Char(worry[0])}H").join(" "))
-    Entry { worries: spell_all(worries.join(" ")), solution: mutters, mutters }
+    mutters = worries.map(worry => "{Char(worry[0])}H")
+    saved_entry(worries.join(" "), mutters.join(" "), edition: "first")
   })
 
   tab = open_blank_tab()
-  tab.store(:local, "worries-at-the-bedside.diary", json.encode(Diary { entries }))
+  store_diary(tab, entries)
   tab.visit("/")
   tab
 }
