@@ -122,14 +122,14 @@ fn advise(game: Game, effort: Effort = :until_it_knows) -> Advice {
     }
   }
 
-  if way_on(game, effort) is some(plan) { return :go_on(plan) }
+  if way_on(game, effort) is :found(plan) { return :go_on(plan) }
 
   var earlier = copy game
   for steps in 1..game.mutters.size {
     invariant earlier.mutters == game.mutters[..game.mutters.size - steps + 1]
 
     earlier.take_back()
-    if way_on(earlier, effort) is not none { return :go_back(steps) }
+    if way_on(earlier, effort) is :found(_) { return :go_back(steps) }
   }
 
   :go_back(game.mutters.size)
@@ -142,17 +142,17 @@ spec fn line_before(game: Game, steps: Int) -> Line {
   )
 }
 
-fn way_on(game: Game, effort: Effort) -> List<Mutter>? {
+fn way_on(game: Game, effort: Effort) -> Answer {
   claim if effort is :until_it_knows { succeeds }
-  claim if succeeds and result is some(plan) {
+  claim if succeeds and result is :found(plan) {
     plan.size <= game.mutters_left() and is_clear(replayed(game.line, plan))
   }
 
-  claim if succeeds and result is none { needs_at_least(game.line, game.mutters_left() + 1) }
-  claim if game.mutters.is_empty() { succeeds and result is not none }
+  claim if succeeds and result is :impossible { needs_at_least(game.line, game.mutters_left() + 1) }
+  claim if game.mutters.is_empty() { succeeds and result is :found(_) }
 
   // While the rest of the night's own solution still works, there's no need to search.
   rest = game.night.solution[min(game.mutters.size, game.night.par())..]
-  if is_clear(after_all(game.line, rest)) { return rest }
-  if solve(game.line, game.mutters_left(), effort: effort) is :found(plan) { plan } else { none }
+  if is_clear(after_all(game.line, rest)) { return :found(rest) }
+  solve(game.line, game.mutters_left(), effort: effort)
 }

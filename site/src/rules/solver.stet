@@ -21,6 +21,7 @@ import ./words { Letter, Mutter, Word, alphabet }
 
 part solver_proofs
 
+// `impossible` means that there's no way within the limit.
 pub type Answer = found(List<Mutter>) | impossible
 
 // Effort is counted in goals considered, and not in time, so every device gives the same answer.
@@ -49,7 +50,7 @@ pub fn solve(
   claim if succeeds and result is :found(plan) { needs_at_least(line, plan.size) }
   claim if succeeds and result is :impossible { needs_at_least(line, limit + 1) }
 
-  plan = shortest(waiting(line), [], :first_unused, pruning, limit, effort) else {
+  :found(plan) = shortest(waiting(line), [], :first_unused, pruning, limit, effort) else {
     proof tidy_plans_are_enough(line, limit)
     return :impossible
   }
@@ -75,7 +76,7 @@ pub fn solve_for(words: Line, goals: Line, limit: Int, effort: Effort = :until_i
     }
   }
 
-  plan = shortest(words, goals, :anywhere, :by_links_and_orders, limit, effort) else {
+  :found(plan) = shortest(words, goals, :anywhere, :by_links_and_orders, limit, effort) else {
     proof trimmed_plans_are_enough(words, goals, limit)
     return :impossible
   }
@@ -95,14 +96,14 @@ fn shortest(
   pruning: Pruning,
   limit: Int,
   effort: Effort,
-) -> List<Mutter>? {
+) -> Answer {
   proved require goals.size <= words.size
   claim if effort is :until_it_knows { succeeds }
-  claim if succeeds and result is some(plan) {
+  claim if succeeds and result is :found(plan) {
     plan.size <= limit and leads_nowhere(words, goals, parking, plan.size - 1)
   }
 
-  claim if succeeds and result is none { leads_nowhere(words, goals, parking, limit) }
+  claim if succeeds and result is :impossible { leads_nowhere(words, goals, parking, limit) }
 
   var search = Search {
     words,
@@ -114,11 +115,11 @@ fn shortest(
   }
 
   proof a_word_needs_a_wish(words, search.wishes)
-  if search.wishes.any(choices => choices.is_empty()) { return none }
+  if search.wishes.any(choices => choices.is_empty()) { return :impossible }
 
   for place, goal in goals {
     proof any_plan_joins(words[place])
-    if not can_become(words[place], goal) { return none }
+    if not can_become(words[place], goal) { return :impossible }
     search.links.join(words[place], goal)
   }
 
@@ -128,11 +129,11 @@ fn shortest(
     // Every shorter length has been ruled out.
     invariant leads_nowhere(words, goals, parking, length - 1) and search.effort.is_left_of(effort)
 
-    if search.choose_goals(length) is some(plan) { return plan }
+    if search.choose_goals(length) is some(plan) { return :found(plan) }
     if not search.effort.remains() { fail GaveUp {} }
   }
 
-  none
+  :impossible
 }
 
 fn Effort.remains(self) -> Bool {
@@ -155,6 +156,8 @@ type Search {
   dead_ends: DeadEnds = DeadEnds(),
 }
 
+// This and `reach_goals` don't give an Answer, since they also find nothing when the effort runs
+// out. `shortest` tells the two apart.
 fn Search.choose_goals(edit self, length: Int) -> List<Mutter>? {
   proved require has_every_wish(@words, @wishes) and @goals.size <= @words.size
   proved require are_forced(@links.pairs, @words, @goals)
