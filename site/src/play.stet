@@ -4,7 +4,7 @@ import widgets/toasts
 import ./evening { Evening, today }
 import ./journal
 import ./music_box
-import ./rules/advice { Advice, advise_with }
+import ./rules/advice { Advice, advise }
 import ./rules/draft { Draft }
 import ./rules/dream { Dream }
 import ./rules/fortnight
@@ -129,7 +129,7 @@ pub action ask_the_cat() {
 
   if @stage == :cleared { return }
   (asked_about, aiming_for) = (@game, @pins)
-  answer = await think(effort => advise_with(aiming_for, asked_about, effort: effort)) catch _ {
+  answer = await think(effort => advise(aiming_for, asked_about, effort: effort)) catch _ {
     toasts.show("The cat couldn't think that through. Check your connection, and ask again.")
     return
   }

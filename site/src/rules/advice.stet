@@ -8,7 +8,7 @@ import ./words { Mutter, Word }
 
 pub type Advice = go_on(plan: List<Mutter>) | go_back(steps: Int) | no_way_to(pins: List<Word>)
 
-pub fn advise_with(pins: Pins, game: Game, effort: Effort = :until_it_knows) -> Advice {
+pub fn advise(pins: Pins, game: Game, effort: Effort = :until_it_knows) -> Advice {
   spec all = pins.aims(game.line)
   claim if effort is :until_it_knows { succeeds }
 
@@ -45,9 +45,9 @@ pub fn advise_with(pins: Pins, game: Game, effort: Effort = :until_it_knows) -> 
   }
 
   aims = pins.aims(game.line)
-  if aims.is_empty() { return advise(game, effort: effort) }
+  if aims.is_empty() { return advise_without_pins(game, effort: effort) }
   if way_to(aims, game, effort) is :found(plan) { return :go_on(plan) }
-  if advise(game, effort: effort) is :go_back(steps) { return :go_back(steps) }
+  if advise_without_pins(game, effort: effort) is :go_back(steps) { return :go_back(steps) }
 
   var named = 1
   while named < aims.size and way_to(aims[..named], game, effort) is :found(_) { named += 1 }
@@ -64,12 +64,21 @@ spec fn has_way(line: Line, aims: [Aim], limit: Int) -> Bool {
   any plan: List<Mutter> { plan.size <= limit and is_way(line, aims, plan) }
 }
 
+// Those mutters were said, and taking them back opens a way. Taking back fewer, or none, wouldn't
+// do, so the cat never gives up a game that can be won.
 spec fn is_way_back(game: Game, steps: Int) -> Bool {
   1 <= steps <= game.mutters.size
     and not needs_at_least(line_before(game, steps), game.mutters_left() + steps + 1)
     and every fewer in 0..steps {
       needs_at_least(line_before(game, fewer), game.mutters_left() + fewer + 1)
     }
+}
+
+spec fn line_before(game: Game, steps: Int) -> Line {
+  replayed(
+    game.night.worries,
+    game.mutters[..(game.mutters.size - steps).clamp(0, game.mutters.size)],
+  )
 }
 
 fn way_to(aims: [Aim], game: Game, effort: Effort) -> Answer {
@@ -99,8 +108,7 @@ fn way_to(aims: [Aim], game: Game, effort: Effort) -> Answer {
   solve_for(pinned + others, goals, game.mutters_left(), effort: effort)
 }
 
-// What it says when there are no pins.
-fn advise(game: Game, effort: Effort = :until_it_knows) -> Advice {
+fn advise_without_pins(game: Game, effort: Effort = :until_it_knows) -> Advice {
   claim if effort is :until_it_knows { succeeds }
   claim if succeeds { result is not :no_way_to(_) }
 
@@ -109,18 +117,7 @@ fn advise(game: Game, effort: Effort = :until_it_knows) -> Advice {
     plan.size <= game.mutters_left() and is_clear(replayed(game.line, plan))
   }
 
-  // It only asks for mutters that were said, and taking them back does open a way.
-  claim if succeeds and result is :go_back(steps) {
-    1 <= steps <= game.mutters.size
-      and not needs_at_least(line_before(game, steps), game.mutters_left() + steps + 1)
-  }
-
-  // Taking back fewer, or none, wouldn't do. So it never gives up a game that can be won.
-  claim if succeeds and result is :go_back(steps) {
-    every fewer in 0..steps {
-      needs_at_least(line_before(game, fewer), game.mutters_left() + fewer + 1)
-    }
-  }
+  claim if succeeds and result is :go_back(steps) { is_way_back(game, steps) }
 
   if way_on(game, effort) is :found(plan) { return :go_on(plan) }
 
@@ -133,13 +130,6 @@ fn advise(game: Game, effort: Effort = :until_it_knows) -> Advice {
   }
 
   :go_back(game.mutters.size)
-}
-
-spec fn line_before(game: Game, steps: Int) -> Line {
-  replayed(
-    game.night.worries,
-    game.mutters[..(game.mutters.size - steps).clamp(0, game.mutters.size)],
-  )
 }
 
 fn way_on(game: Game, effort: Effort) -> Answer {

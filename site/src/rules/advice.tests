@@ -20,7 +20,7 @@ fn blundered(number: Int, blunders: Int) -> Game {
 }
 
 fn steps_advised(game: Game) -> Int {
-  if advise(game) is :go_back(steps) { steps } else { 0 }
+  if advise_without_pins(game) is :go_back(steps) { steps } else { 0 }
 }
 
 fn steps_needed(take game: Game) -> Int {
@@ -37,12 +37,12 @@ test "whoever follows the cat's advice gets to sleep, however they began" {
   set_time_limit(120s)
   var game = blundered(each(0..14), each(0..4))
 
-  if advise(game) is :go_back(steps) {
+  if advise_without_pins(game) is :go_back(steps) {
     for _ in 0..steps { game.take_back() }
   }
 
   while game.stage() != :cleared {
-    :go_on(plan) = advise(game) else panic("the cat lost its way")
+    :go_on(plan) = advise_without_pins(game) else panic("the cat lost its way")
     expect game.mutter(plan[0])
   }
 }
@@ -50,7 +50,7 @@ test "whoever follows the cat's advice gets to sleep, however they began" {
 test "the cat sees a way on that takes every mutter that's left" {
   var game = Game(chapters[0].night())
   expect game.mutter(Mutter { from: 'B', to: 'H' })
-  expect advise(game) is :go_on([_, _, _, _])
+  expect advise_without_pins(game) is :go_on([_, _, _, _])
 }
 
 test "after any first mutter of the first night, the cat goes on if there's a way" {
@@ -69,7 +69,7 @@ test "the cat sends a blunderer back just as far as they need to go" {
 test "a search that runs out of effort gives no advice" {
   var game = Game(chapters[0].night())
   expect game.mutter(Mutter { from: 'B', to: 'H' })
-  expect advise(game, effort: :at_most(100)) fails solver.GaveUp {}
+  expect advise_without_pins(game, effort: :at_most(100)) fails solver.GaveUp {}
 }
 
 // Pins that were chosen before the blunders, so that some are broken or reached. About half are
@@ -111,13 +111,13 @@ test "with pins, the cat says what the plain search would, and following it ends
 
   steps = steps_needed(game)
   if steps > 0 {
-    expect advise_with(pressed, game) == :go_back(steps)
+    expect advise(pressed, game) == :go_back(steps)
   } else if is_blocked {
-    expect advise_with(pressed, game) == :no_way_to(named)
+    expect advise(pressed, game) == :no_way_to(named)
   } else {
     fewest = plain_search.fewest(game.line, game.mutters_left(), pins: whole) else panic("no way")
     for _ in 0..fewest {
-      :go_on(plan) = advise_with(pressed, game) else panic("the cat lost its way")
+      :go_on(plan) = advise(pressed, game) else panic("the cat lost its way")
       expect game.mutter(plan[0])
     }
 
@@ -130,5 +130,5 @@ test "the cat sees in seconds that there's no way to POOLS" {
   night = own.night_of(spell_all("WORLD COUGH WORRY COVID")) else panic("it's a night")
   var pins = Pins()
   pins.press(0, spell("POOLS"))
-  expect advise_with(pins, Game(night), effort: seconds) == :no_way_to([spell("POOLS")])
+  expect advise(pins, Game(night), effort: seconds) == :no_way_to([spell("POOLS")])
 }

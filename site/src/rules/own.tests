@@ -1,6 +1,6 @@
 import random
 import ../thinking { moment }
-import ./advice { advise_with }
+import ./advice { advise }
 import ./game { Game }
 import ./helpers { seconds, shown }
 import ./pins { Pins }
@@ -71,5 +71,5 @@ test "on such a night, the cat answers in seconds, whatever is pinned" {
     pins.press(place, wishes.of(night.worries[place])[rng.below(20)].word)
   }
 
-  expect advise_with(pins, Game(night), effort: seconds) is not :go_back(_)
+  expect advise(pins, Game(night), effort: seconds) is not :go_back(_)
 }
