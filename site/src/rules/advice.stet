@@ -2,7 +2,7 @@
 import ./game { Game }
 import ./line { Line, after_all, is_clear, needs_at_least, replayed, waiting }
 import ./pins { Aim, Pins, is_broken, reaches }
-import ./plans { clears, clears_to, each_word_meets_its_fate, leads_to }
+import ./proofs/plans { clears, clears_to, each_word_meets_its_fate, leads_to }
 import ./solver { Answer, Effort, solve, solve_for }
 import ./words { Mutter, Word }
 

@@ -2,7 +2,7 @@
 //
 // If a letter is to end up as another, a chain of mutters has to join the two. Each mutter joins at
 // most two groups of letters, so it takes at least as many mutters as there are links here.
-import ./chains { is_forest, joins, joins_all, joins_words, needs_a_mutter_for_each }
+import ./proofs/chains { is_forest, joins, joins_all, joins_words, needs_a_mutter_for_each }
 import ./words { Letter, Mutter }
 
 pub type Links {

@@ -4,11 +4,11 @@
 // has become of its letters in the others too. If FEAR leaves as DEER, its E and A are one letter
 // for good. And FLU is then DLU, so ELM needs a mutter from D as well as the one from F.
 import ./gentle { is_gentle }
-import ./plans { fate, heard, meets }
+import ./proofs/plans { fate, heard, meets }
 import ./wishes { can_become }
 import ./words { Letter, Mutter, Word, alphabet }
 
-part orders_proofs
+part proofs/orders
 
 // Returns false only if the first few words can't all reach these goals with the mutters that are
 // left, in any order.

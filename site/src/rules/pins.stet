@@ -1,6 +1,6 @@
 // The gentle words that the player is aiming for. A game knows nothing of them.
 import ./gentle { is_gentle }
-import ./plans { fate }
+import ./proofs/plans { fate }
 import ./solver { Effort, solve_for }
 import ./wishes { Wish, can_become }
 import ./words { Letter, Mutter, Word }

@@ -3,23 +3,22 @@
 // There are hundreds of possible mutters at each turn, so it works from the other end. It first
 // chooses a gentle goal for each word, keeping only the choices that neither `Links` nor
 // `has_an_order` rules out, and then looks for an order of mutters that reaches those goals.
-import ./chains { joins, joins_a_word_to_its_fate, joins_all, joins_its_own, joins_words }
 import ./dead_ends { DeadEnds }
 import ./gentle { is_gentle }
 import ./line { Line, after, after_all, has_letter, is_clear, needs_at_least, replayed, waiting }
 import ./links { Links }
 import ./orders { has_an_order }
-import ./plans {
+import ./proofs/chains { joins, joins_a_word_to_its_fate, joins_all, joins_its_own, joins_words }
+import ./proofs/plans {
   clears, clears_to, each_word_meets_its_fate, fate, fate_is_never_ruled_out, leads_to, meets,
 }
-import ./tidy {
-  Parking, first_unused, is_tidy, is_unused, is_worth_trying, tidied, tidy_plan_leads_there,
-  trimmed,
+import ./proofs/tidy {
+  first_unused, is_tidy, is_unused, is_worth_trying, tidied, tidy_plan_leads_there, trimmed,
 }
 import ./wishes { Wish, can_become }
 import ./words { Letter, Mutter, Word, alphabet }
 
-part solver_proofs
+part proofs/solver
 
 // `impossible` means that there's no way within the limit.
 pub type Answer = found(List<Mutter>) | impossible
@@ -31,6 +30,11 @@ const effort_of_trying_orders = 40
 
 // What rules goals out. It changes the effort that an answer takes, and never the answer.
 pub type Pruning = by_links | by_links_and_orders
+
+// To keep two letters from meeting, a plan may park one on a letter that's unused. If
+// any gentle word will do, the first such letter stands for the rest. If a word has a given goal it
+// doesn't, since leaving sooner, as some other word, is then a loss.
+pub type Parking = first_unused | anywhere
 
 // Running out of effort is a failure and not an answer, so that it can't pass for "impossible".
 pub data GaveUp {}

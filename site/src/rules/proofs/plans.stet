@@ -1,8 +1,8 @@
 // What a list of mutters does to each word by itself. This is for proofs, and none of it runs.
-import ./gentle { is_gentle }
-import ./line { Line, after, is_clear, replayed }
-import ./wishes { can_become, stays_ruled_out }
-import ./words { Mutter, Word }
+import ../gentle { is_gentle }
+import ../line { Line, after, is_clear, replayed }
+import ../wishes { can_become, stays_ruled_out }
+import ../words { Mutter, Word }
 
 // The word after one mutter.
 pub spec fn heard(word: Word, mutter: Mutter) -> Word {

@@ -6,14 +6,11 @@
 // If a plan parks on some other unused letter, the two can trade places in the rest of it. That may
 // spell a gentle word by accident, which changes the goals, and so which letters are unused. The
 // tidying then has to start over. But a worry has left sooner, which can't go on happening.
-import ./gentle { is_gentle }
-import ./line { Line, after, is_clear, replayed, would_change }
+import ../gentle { is_gentle }
+import ../line { Line, after, is_clear, replayed, would_change }
+import ../solver { Parking }
+import ../words { Letter, Mutter, Word, alphabet }
 import ./plans { clears, each_word_hears, each_word_meets_its_fate, fate, heard, leads_to }
-import ./words { Letter, Mutter, Word, alphabet }
-
-// Which unused letters the solver parks on. If any gentle word will do, one stands for the rest. If
-// a word has a given goal it doesn't, since leaving sooner, as some other word, is then a loss.
-pub type Parking = first_unused | anywhere
 
 pub spec fn is_unused(line: [Word], goals: [Word], letter: Letter) -> Bool {
   (every word in line { not word.has(letter) }) and every goal in goals { not goal.has(letter) }

@@ -1,8 +1,8 @@
 // Why a plan needs a mutter for each link. This is for proofs, and none of it runs.
 //
 // Each letter begins in a group of its own, and each mutter merges the groups of its two letters.
+import ../words { Letter, Mutter, Word }
 import ./plans { fate, heard }
-import ./words { Letter, Mutter, Word }
 
 // The letter that stands for this one's group, once the whole plan has been said.
 spec fn leader(plan: [Mutter], letter: Letter) -> Letter {
