@@ -3,6 +3,12 @@
 // There are hundreds of possible mutters at each turn, so it works from the other end. It first
 // chooses a gentle goal for each word, keeping only the choices that neither `Links` nor
 // `has_an_order` rules out, and then looks for an order of mutters that reaches those goals.
+//
+// Each date's night depends on how effort is counted here. The dealer calls `solve` with a fixed
+// effort and `:by_links`, and passes over a deal that runs out. So on that path, a change to what a
+// step costs, to the order of the steps or to which are skipped can give a date another night, even
+// if it only makes the search quicker. No claim would notice, and dealer.tests holds only some
+// dates. Put a new shortcut behind `Pruning`, as the orders of leaving are.
 import ./dead_ends { DeadEnds }
 import ./gentle { is_gentle }
 import ./line { Line, after, after_all, has_letter, is_clear, needs_at_least, replayed, waiting }
@@ -24,6 +30,7 @@ part proofs/solver
 pub type Answer = found(List<Mutter>) | impossible
 
 // Effort is counted in goals considered, and not in time, so every device gives the same answer.
+// Changing what it counts can change a date's night, as the top of this file says.
 pub type Effort = at_most(Int) | until_it_knows
 const effort_of_a_mutter = 40
 const effort_of_trying_orders = 40
