@@ -26,26 +26,35 @@ var has_diary_set_aside = Storage.get(:local, "worries-at-the-bedside.diary.unre
 
 pub live is_loading = @wins.is_loading
 
-// There's one of these while the browser won't open the records, so that dreams may be missing.
-pub live refusal: Text? = if @wins.is_unavailable {
-  "This browser won't let the page read your dreams just now."
-} else {
-  none
-}
-
-task tell_of_a_refusal {
-  await until not @is_loading
-  if @refusal is some(notice) { toasts.show(notice) }
-}
-
 live diary = @old_diary.value.including(entries_in_order())
 
 pub live dreams = @diary.dreams()
 
-pub live has_damage = not @wins.unreadable.is_empty()
-  or @old_diary.is_unreadable
-  or @has_diary_set_aside
-  or @diary.has_damage()
+// The reasons why some dreams may be missing, in the order that the player is told them.
+pub table Gap | notice: Str {
+  refused     | "This browser won't let the page read your dreams just now."
+  damaged     | "Some of your saved dreams can't be read."
+}
+
+pub live gaps = Gap.all.filter(gap => has_gap(gap))
+
+// Dreams that haven't been read may still be there, so it's not enough that none has been.
+pub live is_surely_empty = @dreams.is_empty() and not @is_loading and @gaps.is_empty()
+
+fn has_gap(gap: Gap) -> Bool {
+  match gap {
+    :refused => @wins.is_unavailable
+    :damaged => not @wins.unreadable.is_empty()
+      or @old_diary.is_unreadable
+      or @has_diary_set_aside
+      or @diary.has_damage()
+  }
+}
+
+task tell_if_refused {
+  await until not @is_loading
+  if has_gap(:refused) { toasts.show(Gap.refused.notice) }
+}
 
 fn entries_in_order() -> List<Entry> {
   @wins.all.values().sorted_by(win => win.number).map(win => win.entry)

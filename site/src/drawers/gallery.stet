@@ -18,19 +18,15 @@ pub view Gallery() {
     Window.focus("dream-count")
   }
 
-  if journal.refusal is some(notice) { <p class="unread">{notice}</p> }
-  if journal.has_damage {
-    <p class="unread">"Some of your saved dreams can't be read."</p>
-  }
-  if journal.dreams.is_empty() {
-    // Dreams that haven't been read may still be there.
-    if journal.is_loading or journal.refusal is not none or journal.has_damage { return }
+  for gap in journal.gaps { <p class="unread">{gap.notice}</p> }
+  if journal.is_surely_empty {
     <div class="none-yet">
       <Picture motif={:pillow} width="110"/>
       <p>"No dreams yet. Empty the room, and the first will be kept here."</p>
     </div>
-    return
   }
+
+  if journal.dreams.is_empty() { return }
 
   deep = journal.dreams.count(dream => dream.is_deep)
   end = min(@start + dreams_a_page, journal.dreams.size)
