@@ -9,6 +9,6 @@ limits site
   // that removes or changes one.
   only site/src/journal, site/src/music_box may use Storage
   only site/src/journal may use Storage.set_file
-  only site/src/journal may use site/src/journal.stet except site/src/journal.record, site/src/journal.is_loading, site/src/journal.gaps, site/src/journal.dreams, site/src/journal.is_surely_empty, site/src/journal.best_dream, site/src/journal.first_sleepless, site/src/journal.BrowserStorage
+  only site/src/journal may use site/src/journal.stet except site/src/journal.record, site/src/journal.is_loading, site/src/journal.gaps, site/src/journal.dreams, site/src/journal.is_surely_empty, site/src/journal.best_dream, site/src/journal.first_sleepless, site/src/journal.LastingStorageRequest
 
 ui site/

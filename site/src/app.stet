@@ -2,7 +2,7 @@ import site
 import widgets/toasts
 import ./drawers/menu { Menu }
 import ./dreams/asleep { Asleep }
-import ./journal { BrowserStorage }
+import ./journal { LastingStorageRequest }
 import ./keys
 import ./lasting_storage { LastingStorage }
 import ./music_box
@@ -18,10 +18,10 @@ const config = site.Config { base: "./" }
 claim never uses Storage.set except [
   Storage.set_file,
   music_box.SoundSwitch,
-  journal.BrowserStorage.ask,
+  journal.LastingStorageRequest.ask,
 ]
 
-with LastingStorage = BrowserStorage {}
+with LastingStorage = LastingStorageRequest {}
 
 view Page() {
   <div class="page dark" on.keydown={keys.press(event)}>

@@ -65,10 +65,13 @@ pub fn record(game: Game) {
   lasting_storage.ask_once_a_visit()
 }
 
-pub data BrowserStorage {}
+// This only asks, and stores nothing. But the compiler takes any call of the browser's storage for a
+// write, and package.stet lets only the journal write records. So it's here, and not beside its port
+// in lasting_storage.stet, which would need that right too.
+pub data LastingStorageRequest {}
 
-pub BrowserStorage is LastingStorage {
-  // The compiler takes any call of the browser's storage for a write, so app.stet lets this off.
+pub LastingStorageRequest is LastingStorage {
+  // For the same reason, app.stet lets this off its check on text storage.
   fn ask(self) -> LastingStorage.ask {
     claim Storage.set never called
       and Storage.set_if_unchanged never called
