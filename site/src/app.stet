@@ -1,5 +1,6 @@
 import site
 import widgets/toasts
+import ./address
 import ./drawers/menu { Menu }
 import ./dreams/asleep { Asleep }
 import ./journal { LastingStorageRequest }
@@ -30,7 +31,7 @@ view Page() {
       <Menu/>
     </header>
     <main>
-      if play.is_checking_link {
+      if address.is_checking_link {
         <EmptyRoom/>
         <Bed></Bed>
       } else if play.dream is some(dream) {

@@ -1,5 +1,6 @@
 // Playing from the keyboard.
 import widgets/shortcuts { Command }
+import ./address
 import ./play
 import ./rules/words
 
@@ -14,7 +15,7 @@ pub const commands: List<Command<Shortcut>> = [
 var listener = shortcuts.Listener()
 
 pub fn press(event: KeyEvent) {
-  if play.is_checking_link { return }
+  if address.is_checking_link { return }
   match @listener.press(event, commands) {
     some(:erase) => play.erase()
     some(:take_back) => play.take_back()

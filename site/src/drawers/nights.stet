@@ -1,8 +1,8 @@
 // The nights that there are to choose from.
+import ../address
 import ../art/picture { Picture }
 import ../evening { today }
 import ../journal
-import ../play
 import ../rules/dream { Dream }
 import ../rules/fortnight { Chapter, chapters }
 import ./own_worries { OwnWorries }
@@ -13,7 +13,7 @@ pub view Nights(on.leave: Text) {
   <a
     class="night"
     href="?night={@date}"
-    aria-current={if play.is_at("{@date}") { "page" }}
+    aria-current={if address.is_at("{@date}") { "page" }}
     on.click={on.leave("{@date}")}
   >
     <span class="mark"><Picture motif={:moon} width="22"/></span>
@@ -35,7 +35,7 @@ view ChapterLink(chapter: Chapter, on.leave: Text) {
   <a
     class="night"
     href="?night={chapter.number}"
-    aria-current={if play.is_at("{chapter.number}") { "page" }}
+    aria-current={if address.is_at("{chapter.number}") { "page" }}
     on.click={on.leave("{chapter.number}")}
   >
     <span class="mark" class.light={@best?.is_deep == false} class.deep={@best?.is_deep == true}>

@@ -1,6 +1,6 @@
 // The form for a night of one's own.
+import ../address
 import ../evening { Evening }
-import ../play
 import ../rules/own { Refusal }
 import ../thinking { NoWorker }
 
@@ -23,7 +23,7 @@ pub view OwnWorries(on.leave: Text) {
       return
     }
 
-    play.go_to(evening)
+    address.go_to(evening)
     on.leave(evening.name)
   }
 
