@@ -28,7 +28,7 @@ pub live dream = if @is_asleep { Dream.earned_by(@game) } else { none }
 pub fn turn_to(take next: Evening) {
   if next.name == @evening.name { return }
   @evening = next
-  start_afresh()
+  start_over_without_pins()
 }
 
 // Everything that the player does comes through here, so neither a hint nor the search for one
@@ -93,15 +93,15 @@ pub fn take_back() {
   @game.take_back()
 }
 
-pub fn start_over() {
+pub fn start_over_keeping_pins() {
   set_draft(:blank)
   @is_asleep = false
   @game = Game(@evening.night)
 }
 
-pub fn start_afresh() {
+pub fn start_over_without_pins() {
   @pins = Pins()
-  start_over()
+  start_over_keeping_pins()
 }
 
 pub fn fall_asleep() {

@@ -32,7 +32,7 @@ fn leave_for(name: Str) {
   close()
 
   // The night that has just ended begins again if it's chosen.
-  if name == play.evening.name and play.stage != :muttering { play.start_over() }
+  if name == play.evening.name and play.stage != :muttering { play.start_over_keeping_pins() }
 }
 
 pub view Menu() {

@@ -34,7 +34,9 @@ pub view Asleep(dream: Dream) {
       }
     </p>
     <div class="onward">
-      <button class="quiet" on.click={play.start_afresh()}>"Dream it differently"</button>
+      <button class="quiet" on.click={play.start_over_without_pins()}>
+        "Dream it differently"
+      </button>
       <button class="quiet" on.click={copy_link()}>"Copy a link to this night"</button>
       if play.evening.next is some(number) {
         <a class="glowing" href="?night={number}">"Next night"</a>

@@ -27,7 +27,7 @@ pub view Controls() {
     <button class="quiet" aria-disabled={is_unplayed} on.click={play.take_back()}>
       <Icon name={icons.undo_2}/>"Take back"
     </button>
-    <button class="quiet" aria-disabled={is_unplayed} on.click={play.start_over()}>
+    <button class="quiet" aria-disabled={is_unplayed} on.click={play.start_over_keeping_pins()}>
       <Icon name={icons.rotate_ccw}/>"Start over"
     </button>
     <button class="quiet cat" aria-disabled={play.stage == :cleared} on.click={play.ask_the_cat()}>
