@@ -1,4 +1,5 @@
-// The nights that have been cleared, in the form that's saved.
+// What's written down for a win, and how wins are gathered into dreams. The journal does the
+// saving.
 import json { Json }
 import ./dream { Dream }
 import ./editions { Edition }
@@ -20,7 +21,8 @@ pub data Entry {
 
 Entry is Json
 
-// The newest entry is last.
+// The wins, with the newest last. Earlier versions of the page saved a whole Diary, so one can
+// still be read. Now it's only gathered from the saved entries, and is never saved itself.
 pub data Diary { entries: List<Entry> = [] }
 Diary is Json
 
@@ -128,7 +130,7 @@ spec fn is_as_good(entry: Entry, other: Entry) -> Bool {
 fn Entry.rank(self) -> (Bool, Int) { (@dream()?.is_deep != true, @mutters.size) }
 
 // A dream that comes again is kept once, at its best.
-pub fn Diary.record(edit self, entry: Entry) {
+pub fn Diary.gather(edit self, entry: Entry) {
   // No dream is lost or moved, and a deep one never turns light.
   claim every place, before in old @entries {
     place < @entries.size and is_as_good(@entries[place], before)
@@ -178,6 +180,6 @@ pub fn Diary.including(self, entries: [Entry]) -> Diary {
   claim result.has_damage() == (@has_damage() or any entry in entries { not entry.is_a_win() })
 
   var diary = copy self
-  for entry in entries { diary.record(entry) }
+  for entry in entries { diary.gather(entry) }
   diary
 }

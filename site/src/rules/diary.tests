@@ -12,7 +12,7 @@ fn entry(pairs: Str) -> Entry {
 
 test "each different dream is kept once, at its best" {
   var diary = Diary {}
-  for pairs in ["BX XH", "IE", "BH", "IX XE"] { diary.record(entry(pairs)) }
+  for pairs in ["BX XH", "IE", "BH", "IX XE"] { diary.gather(entry(pairs)) }
   expect diary.entries == [entry("BH"), entry("IE")]
 }
 
@@ -39,7 +39,7 @@ test "a deep dream isn't given up for a light one that had another par" {
   deep = Entry { ..entry("BX XY YH"), solution: spell_mutters("BX XY YH") }
   light = entry("BX XH")
   var diary = Diary {}
-  for next in each([deep, light], [light, deep]) { diary.record(next) }
+  for next in each([deep, light], [light, deep]) { diary.gather(next) }
   expect diary.dreams().map(dream => dream.is_deep) == [true]
 }
 
@@ -51,7 +51,7 @@ test "a long diary still has its first dreams" {
   })
 
   var diary = Diary {}
-  for next in entries { diary.record(next) }
+  for next in entries { diary.gather(next) }
   expect diary.entries == entries
   expect diary.dreams().map(dream => dream.figments.size) == entries.map(kept => kept.worries.size)
 }
