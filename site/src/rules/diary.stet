@@ -4,7 +4,7 @@ import json { Json }
 import ./dream { Dream }
 import ./editions { Edition }
 import ./game { Game }
-import ./line { Line }
+import ./line { Line, after, after_all, is_clear }
 import ./night { spare_mutters }
 import ./words { Mutter }
 
@@ -59,10 +59,10 @@ spec fn Entry.line_after(self, turns: Int) -> Line {
 spec fn Entry.is_a_win(self) -> Bool {
   not @worries.is_empty()
     and (every worry in @worries { not @edition.has(worry) })
-    and @edition.is_clear(@edition.replayed(@worries, @solution))
+    and (every word in @edition.replayed(@worries, @solution) { @edition.has(word) })
     and @mutters.size <= @solution.size + 1
     and (every turn in 0..@mutters.size { @line_after(turn + 1) != @line_after(turn) })
-    and @edition.is_clear(@edition.replayed(@worries, @mutters))
+    and every word in @edition.replayed(@worries, @mutters) { @edition.has(word) }
 }
 
 fn Entry.dream(self) -> Dream? {
@@ -79,19 +79,22 @@ fn Entry.dream(self) -> Dream? {
   }
 
   if @worries.is_empty() or @worries.any(worry => @edition.has(worry)) { return none }
-  if not @edition.is_clear(@edition.after_all(@worries, @solution)) { return none }
+  if not is_clear(after_all(@worries, @solution, edition: @edition), edition: @edition) {
+    return none
+  }
+
   if @mutters.size > @solution.size + spare_mutters { return none }
 
   var now = @worries
   for turn, mutter in @mutters {
     invariant now == @line_after(turn)
 
-    next = @edition.after(now, mutter)
+    next = after(now, mutter, edition: @edition)
     if next == now { return none }
     now = next
   }
 
-  if not @edition.is_clear(now) { return none }
+  if not is_clear(now, edition: @edition) { return none }
   Dream.of(@worries, now, @mutters.size <= @solution.size)
 }
 

@@ -1,7 +1,7 @@
 // The gentle list as it has been, for replaying saved dreams. A game always has the latest.
 import json { Json }
 import ./gentle { is_gentle }
-import ./line { Line, after, replayed }
+import ./line { Line, replayed }
 import ./words { Mutter, Word, spell_all }
 
 // Dreams name their edition, so a row never changes once it's out. New words need a new row.
@@ -24,39 +24,16 @@ pub fn Edition.has(self, word: Word) -> Bool {
   claim if result { is_gentle(word) }
   claim if self == latest { result == is_gentle(word) }
 
-  is_gentle(word) and Int(added_in.get(word) else :first) <= Int(self)
+  is_gentle(word) and (self == latest or Int(added_in.get(word) else :first) <= Int(self))
 }
 
-pub fn Edition.after(self, line: [Word], mutter: Mutter) -> Line {
-  claim result.size == line.size
-  claim every place, word in line {
-    result[place] == if @has(word) { word } else { mutter.change(word) }
-  }
-
-  claim if self == latest { result == after(line, mutter) }
-
-  line.map(word => if @has(word) { word } else { mutter.change(word) })
-}
-
-pub fn Edition.after_all(self, line: Line, mutters: [Mutter]) -> Line {
-  claim result == @replayed(line, mutters)
-
-  var now = line
-  for done, mutter in mutters {
-    invariant now == @replayed(line, mutters[..done])
-
-    now = @after(now, mutter)
-  }
-
-  now
-}
-
+// What a saved dream's mutters made of its line. This spells a mutter out again, and mustn't call
+// line.stet's `after`, so that a change to the rules of play can't change it too.
 pub spec fn Edition.replayed(self, line: Line, mutters: [Mutter]) -> Line {
   claim result.size == line.size
   claim if self == latest { result == replayed(line, mutters) }
 
   last = mutters.last() else return line
-  @after(@replayed(line, mutters[..mutters.size - 1]), last)
+  earlier = @replayed(line, mutters[..mutters.size - 1])
+  earlier.map(word => if @has(word) { word } else { last.change(word) })
 }
-
-pub fn Edition.is_clear(self, line: [Word]) -> Bool { line.all(word => @has(word)) }

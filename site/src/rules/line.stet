@@ -1,4 +1,8 @@
 // The line at the foot of the bed, and what a mutter does to all of it at once.
+//
+// A game is played with the latest edition of the gentle list, which has every gentle word. Only
+// replaying a saved dream passes another.
+import ./editions { Edition, latest }
 import ./gentle { is_gentle }
 import ./words { Letter, Mutter, Word }
 
@@ -6,12 +10,12 @@ import ./words { Letter, Mutter, Word }
 // flag that could disagree with the spelling: a word is waiting exactly if it isn't gentle.
 pub type Line = List<Word>
 
-pub fn after(line: [Word], mutter: Mutter) -> Line {
+pub fn after(line: [Word], mutter: Mutter, edition: Edition = latest) -> Line {
   claim result.size == line.size
 
   // Every matching letter in every waiting word changes, and no other letter does.
   claim every place, word in line {
-    if not is_gentle(word) {
+    if not edition.has(word) {
       result[place].size == word.size and every i, letter in word {
         result[place][i] == if letter == mutter.from { mutter.to } else { letter }
       }
@@ -20,20 +24,21 @@ pub fn after(line: [Word], mutter: Mutter) -> Line {
 
   // A word that has left is out of earshot.
   claim every place, word in line {
-    if is_gentle(word) { result[place] == word }
+    if edition.has(word) { result[place] == word }
   }
 
-  line.map(word => if is_gentle(word) { word } else { mutter.change(word) })
+  line.map(word => if edition.has(word) { word } else { mutter.change(word) })
 }
 
-pub fn after_all(line: Line, mutters: [Mutter]) -> Line {
-  claim result == replayed(line, mutters)
+pub fn after_all(line: Line, mutters: [Mutter], edition: Edition = latest) -> Line {
+  claim result == edition.replayed(line, mutters)
+  claim if edition == latest { result == replayed(line, mutters) }
 
   var now = line
   for done, mutter in mutters {
-    invariant now == replayed(line, mutters[..done])
+    invariant now == edition.replayed(line, mutters[..done])
 
-    now = after(now, mutter)
+    now = after(now, mutter, edition: edition)
   }
 
   now
@@ -63,21 +68,21 @@ pub fn waiting(line: [Word]) -> List<Word> {
   line.filter(word => not is_gentle(word))
 }
 
-pub fn is_clear(line: [Word]) -> Bool {
-  claim result == every word in line { is_gentle(word) }
+pub fn is_clear(line: [Word], edition: Edition = latest) -> Bool {
+  claim result == every word in line { edition.has(word) }
 
-  line.all(word => is_gentle(word))
+  line.all(word => edition.has(word))
 }
 
 // Whether any waiting word has this letter.
-pub fn has_letter(line: [Word], letter: Letter) -> Bool {
-  line.any(word => not is_gentle(word) and word.has(letter))
+pub fn has_letter(line: [Word], letter: Letter, edition: Edition = latest) -> Bool {
+  line.any(word => word.has(letter) and not edition.has(word))
 }
 
-pub fn would_change(line: [Word], mutter: Mutter) -> Bool {
-  claim result == (after(line, mutter) != line)
+pub fn would_change(line: [Word], mutter: Mutter, edition: Edition = latest) -> Bool {
+  claim result == (after(line, mutter, edition: edition) != line)
 
-  mutter.from != mutter.to and has_letter(line, mutter.from)
+  mutter.from != mutter.to and has_letter(line, mutter.from, edition: edition)
 }
 
 // The words that are gentle in `later`, and were still waiting in `earlier`.
