@@ -3,9 +3,9 @@
 import json { Json }
 import ./dream { Dream }
 import ./editions { Edition }
-import ./game { Game }
-import ./line { Line, after, after_all, is_clear }
-import ./night { spare_mutters }
+import ./game { Game, can_be_said }
+import ./line { Line, after, is_clear }
+import ./night { allowed_for, is_a_night }
 import ./words { Mutter }
 
 // An entry holds what was muttered, and not what came of it. Its dream is earned all over again
@@ -56,6 +56,10 @@ spec fn Entry.line_after(self, turns: Int) -> Line {
 }
 
 // It tells of a night that could be played, and was cleared, while its edition was the latest.
+//
+// This and the claims of `dream` spell out the rules that dreams were saved under, and must stay
+// apart from the rules of play. If a change to those breaks the proof, it would change saved
+// dreams, so make it a rule of a new edition.
 spec fn Entry.is_a_win(self) -> Bool {
   not @worries.is_empty()
     and (every worry in @worries { not @edition.has(worry) })
@@ -65,6 +69,8 @@ spec fn Entry.is_a_win(self) -> Bool {
     and every word in @edition.replayed(@worries, @mutters) { @edition.has(word) }
 }
 
+// It's replayed by the same rules as a game, but not in a Game, which only knows the latest
+// edition.
 fn Entry.dream(self) -> Dream? {
   // Words that were added later neither hide a dream nor change it.
   claim (result is not none) == @is_a_win()
@@ -78,24 +84,19 @@ fn Entry.dream(self) -> Dream? {
     if @tells_of(played) { result == Dream.earned_by(played) }
   }
 
-  if @worries.is_empty() or @worries.any(worry => @edition.has(worry)) { return none }
-  if not is_clear(after_all(@worries, @solution, edition: @edition), edition: @edition) {
-    return none
-  }
+  if not is_a_night(@worries, @solution, edition: @edition) { return none }
 
-  if @mutters.size > @solution.size + spare_mutters { return none }
-
+  par = @solution.size
   var now = @worries
   for turn, mutter in @mutters {
     invariant now == @line_after(turn)
 
-    next = after(now, mutter, edition: @edition)
-    if next == now { return none }
-    now = next
+    if not can_be_said(mutter, now, allowed_for(par) - turn, edition: @edition) { return none }
+    now = after(now, mutter, edition: @edition)
   }
 
   if not is_clear(now, edition: @edition) { return none }
-  Dream.of(@worries, now, @mutters.size <= @solution.size)
+  Dream.of(@worries, now, @mutters.size, par)
 }
 
 pub fn Diary.dreams(self) -> List<Dream> {

@@ -29,11 +29,11 @@ pub fn Dream.earned_by(game: Game) -> Dream? {
     }
   }
 
-  Dream.of(game.night.worries, game.line, game.mutters.size <= game.night.par())
+  Dream.of(game.night.worries, game.line, game.mutters.size, game.night.par())
 }
 
 // Returns none unless every worry became a gentle word.
-pub fn Dream.of(worries: [Word], words: [Word], is_deep: Bool) -> Dream? {
+pub fn Dream.of(worries: [Word], words: [Word], mutters_said: Int, par: Int) -> Dream? {
   require worries.size == words.size
 
   var figments: List<Figment> = []
@@ -42,7 +42,7 @@ pub fn Dream.of(worries: [Word], words: [Word], is_deep: Bool) -> Dream? {
     figments.push(Figment { worry: worries[place], word, noun: entry.noun, motif: entry.motif })
   }
 
-  Dream { figments, is_deep }
+  Dream { figments, is_deep: mutters_said <= par }
 }
 
 // The latest deep dream of these worries, or else the latest light one.

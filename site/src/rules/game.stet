@@ -1,4 +1,5 @@
 // One attempt at a night.
+import ./editions { Edition, latest }
 import ./gentle { is_gentle }
 import ./line { Line, after, after_all, is_clear, replayed, would_change }
 import ./night { Night }
@@ -59,10 +60,14 @@ pub fn Game.mutter(edit self, mutter: Mutter) -> Bool {
     if is_gentle(word) { @line[place] == word }
   }
 
-  if @mutters_left() == 0 or not would_change(@line, mutter) { return false }
+  if not can_be_said(mutter, @line, @mutters_left()) { return false }
   @line = after(@line, mutter)
   @mutters.push(mutter)
   true
+}
+
+pub fn can_be_said(mutter: Mutter, line: Line, left: Int, edition: Edition = latest) -> Bool {
+  left > 0 and would_change(line, mutter, edition: edition)
 }
 
 pub fn Game.take_back(edit self) {
