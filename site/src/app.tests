@@ -166,3 +166,15 @@ test "each farewell is told once, and then the night's count" {
   say(tab, "ie pe")
   expect text_of(tab, ".narration") == "That took 5 mutters."
 }
+
+test "night 1 goes as README.md plays it" {
+  tab = open_tab("/?night=1")
+  expect waiting(tab) == "BILLS DEBT DRIP" and text_of(tab, ".count") == "5 mutters left"
+  for (pair, left) in [("dt", "BILLS TEBT TRIP"), ("ie", "TEBT TREP"), ("bn", "TREP"), ("pe", "")] {
+    say(tab, pair)
+    expect waiting(tab) == left
+  }
+
+  tab.click("Fall asleep")
+  expect tab.is_visible("A deep sleep") and text_of(tab, ".figment") == "BELLS | TENT | TREE"
+}

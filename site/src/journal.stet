@@ -65,9 +65,9 @@ pub fn record(game: Game) {
   lasting_storage.ask_once_a_visit()
 }
 
-// This only asks, and stores nothing. But the compiler takes any call of the browser's storage for a
-// write, and package.stet lets only the journal write records. So it's here, and not beside its port
-// in lasting_storage.stet, which would need that right too.
+// This only asks, and stores nothing. But the compiler takes any call of the browser's storage for
+// a write, and package.stet lets only the journal write records. So it's here, and not beside its
+// port in lasting_storage.stet, which would need that right too.
 pub data LastingStorageRequest {}
 
 pub LastingStorageRequest is LastingStorage {
