@@ -93,6 +93,9 @@ fn Entry.dream(self) -> Dream? {
 
     if not can_be_said(mutter, now, allowed_for(par) - turn, edition: @edition) { return none }
     now = after(now, mutter, edition: @edition)
+
+    // The rules of play and the spec agree on this turn.
+    prove now == @line_after(turn + 1) and now != @line_after(turn)
   }
 
   if not is_clear(now, edition: @edition) { return none }
